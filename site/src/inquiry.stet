@@ -1,0 +1,128 @@
+// One stall's puzzle: a plea, its hidden false letter, and the weighings made so far.
+import ./balance { Load, Place, Tilt, explaining, tilt }
+import ./words { Fault, Flaw, Letter, letters_in }
+
+// All that the inspector knows on arriving. `faults` are the ways in which the letter may be false.
+pub data Plea { words: List<Text>, faults: List<Fault>, allowed_weighings: Size }
+
+pub data Weighing { load: Load, tilt: Tilt }
+
+pub type Refusal = none_left | wrong_words | empty_pan | already_weighed
+
+// A right answer is `certain` if the weighings left no other letter, and `lucky` if they did.
+pub type Verdict = certain | lucky | mistaken
+
+// Every flaw that the inspector has to allow for before the first weighing.
+pub fn Plea.suspects(self) -> List<Flaw> {
+  letters_in(@words).flat_map(letter => @faults.map(fault => Flaw { letter, fault }))
+}
+
+// Whether the suspects agree on the letter, which is all that has to be named.
+pub fn is_settled(suspects: [Flaw]) -> Bool {
+  claim result == every a in suspects {
+    every b in suspects { a.letter == b.letter }
+  }
+
+  suspects.all(flaw => flaw.letter == suspects[0].letter)
+}
+
+// Returns each of the suspects' letters once.
+pub fn letters_of(suspects: [Flaw]) -> List<Letter> {
+  var letters = List<Letter>()
+  for flaw in suspects {
+    if not letters.has(flaw.letter) { letters.push(flaw.letter) }
+  }
+
+  letters
+}
+
+// `truth` is private, so neither a view nor the apprentice can look at it.
+pub type Inquiry {
+  pub readonly plea: Plea,
+  pub readonly weighings: List<Weighing>,
+  pub readonly suspects: List<Flaw>,
+  truth: Flaw,
+}
+  // Every entry in the ledger is true.
+  claim every weighing in @weighings { weighing.tilt == tilt(@plea.words, weighing.load, @truth) }
+  // The false letter is never cleared.
+  claim @suspects.has(@truth)
+  claim @weighings.size <= @plea.allowed_weighings
+
+pub fn Inquiry.new(plea: Plea, truth: Flaw) -> Inquiry {
+  require plea.suspects().has(truth)
+
+  Inquiry { plea, weighings: [], suspects: plea.suspects(), truth }
+}
+
+pub fn Inquiry.weighings_left(self) -> Size { @plea.allowed_weighings - @weighings.size }
+
+// What the beam did under this load, if it has been weighed.
+pub fn Inquiry.reading(self, load: [Place]) -> Tilt? {
+  claim if result is some(seen) { seen == tilt(@plea.words, load, @truth) }
+
+  for weighing in @weighings {
+    if weighing.load == load { return weighing.tilt }
+  }
+
+  none
+}
+
+pub fn Inquiry.refusal(self, load: [Place]) -> Refusal? {
+  claim (result is none)
+    == (@weighings.size < @plea.allowed_weighings
+      and load.size == @plea.words.size
+      and load.has(:left)
+      and load.has(:right)
+      and every weighing in @weighings { weighing.load != load })
+
+  if load.size != @plea.words.size { return :wrong_words }
+  if @reading(load) is not none { return :already_weighed }
+  if @weighings_left() == 0 { return :none_left }
+  if not load.has(:left) or not load.has(:right) { return :empty_pan }
+  none
+}
+
+// Makes a weighing, unless there's a reason to refuse it. One that's refused costs nothing.
+pub fn Inquiry.weigh(edit self, load: [Place]) {
+  spec is_refused = old @refusal(load) is not none
+  spec true_tilt = tilt((old @plea).words, load, old @truth)
+  claim @truth == old @truth and @plea == old @plea
+  claim if is_refused { identical(self, old self) }
+  claim if not is_refused {
+    @weighings == old @weighings + [Weighing { load, tilt: true_tilt }]
+  }
+
+  // A suspect is cleared exactly when it would have moved the beam another way.
+  claim if not is_refused {
+    every flaw: Flaw {
+      @suspects.has(flaw)
+        == (old @suspects.has(flaw) and tilt(@plea.words, load, flaw) == true_tilt)
+    }
+  }
+
+  if @refusal(load) is not none { return }
+  seen = tilt(@plea.words, load, @truth)
+  @suspects = explaining(@plea.words, @suspects, load, seen)
+  @weighings.push(Weighing { load, tilt: seen })
+}
+
+pub data Finding { named: Letter, truth: Flaw, verdict: Verdict }
+
+pub fn Inquiry.name(self, letter: Letter) -> Finding {
+  claim result.named == letter and result.truth == @truth
+  claim (result.verdict == :mistaken) == (letter != @truth.letter)
+
+  // Whoever names the only letter that's left never wrongs a baker.
+  claim (result.verdict == :certain) == every flaw in @suspects { flaw.letter == letter }
+
+  verdict: Verdict = if letter != @truth.letter {
+    :mistaken
+  } else if is_settled(@suspects) {
+    :certain
+  } else {
+    :lucky
+  }
+
+  Finding { named: letter, truth: @truth, verdict }
+}

@@ -1,7 +1,9 @@
 // The inspector's balance, which always tells the truth.
+import json { Json }
 import ./words { Flaw, letter_weight, weight }
 
 pub type Place = counter | left | right
+pub Place is Json
 
 // The pan that sinks, if either does.
 pub type Tilt = left | level | right

@@ -1,0 +1,46 @@
+import ./balance { empty_load }
+
+fn Round.answer(self) -> Letter {
+  false_letter(@seed, @baker() else panic("the round is over"), @visit.apologies).letter
+}
+
+test "any seed picks a suspect, and another after a mistake" (seed: Int, baker: Baker, tries: u8) {
+  first = false_letter(seed, baker, tries)
+  expect baker.plea().suspects().has(first)
+  expect (first.fault == :heavy) == (baker == :umm_khalil)
+  expect false_letter(seed, baker, Int(tries) + 1) != first
+}
+
+test "every letter of a plea is picked by some seed" {
+  var picked = Set<Letter>()
+  for seed in 0..200 { picked.add(false_letter(seed, :yusuf, 0).letter) }
+  expect picked.size == 19
+}
+
+test "each catch lights one pane, and seven end the round" (seed: Int) {
+  var round = Round { seed }
+  for stall in 0..7 {
+    round.move_on()
+    expect round.lit_panes() == stall
+    round.name(round.answer())
+    expect round.lit_panes() == stall + 1
+    round.move_on()
+  }
+
+  expect round.baker() is none and round.lit_panes() == 7
+}
+
+test "a mistake lights nothing, and the stall begins again" {
+  var round = Round { seed: 1 }
+  var load = empty_load(Baker.yusuf.plea().words)
+  load[0] = :left
+  load[1] = :right
+  round.weigh(load)
+  round.weigh(load)
+  expect round.visit.loads.size == 1
+  round.name('Z')
+  round.name(round.answer())
+  expect round.finding()?.verdict == :mistaken and round.lit_panes() == 0
+  round.move_on()
+  expect round == Round { seed: 1, visit: Visit { apologies: 1 } }
+}

@@ -29,6 +29,34 @@ h1, h2, h3 { font-weight: 400 }
 
 .muted { color: var(--faded) }
 
+/* A screen's heading takes the focus for a screen reader's sake, and isn't a control. */
+h1:focus-visible { outline: none }
+
+button:not(.plain, .small), input[inputmode] { min-height: 2.6rem }
+button.primary { padding-inline: 1.3rem; background: var(--brass); color: var(--lead); font-weight: 700 }
+button.primary:hover { background: #f5cb78 }
+
+/* The first screen, the verdicts and the last screen set the window beside a tale. */
+.spread {
+  display: grid;
+  grid-template-columns: minmax(0, min(29rem, 54vh)) minmax(0, 34rem);
+  gap: 1.5rem clamp(2rem, 6vw, 5rem);
+  align-items: center;
+  justify-content: center;
+  width: 100%;
+  margin: auto;
+  padding: 1.5rem 1.5rem 2.5rem;
+}
+
+.tale { display: grid; grid-template-columns: minmax(0, 1fr); gap: 1.1rem; animation: appear 0.8s }
+.tale h1 { font-size: clamp(2.1rem, 4.4vw, 3.1rem); line-height: 1.08 }
+.tale > p:not(.eyebrow) { font-size: 1.18rem; line-height: 1.5 }
+
+@media (max-width: 52rem) {
+  .spread { grid-template-columns: minmax(0, 34rem); padding-inline: 1.1rem }
+  .spread > .window { max-width: 13rem; margin: auto }
+}
+
 @keyframes appear { from { opacity: 0 } }
 
 @media (prefers-reduced-motion: reduce) {

@@ -1,5 +1,47 @@
-import ./city_window { CityWindow }
+import widgets/dialog
+import ./game
+import ./round { Round }
+import ./stall { Stall }
+import ./title { Title }
 
 view Page() {
-  <main class="flow narrow dark"><CityWindow caught={[]}/></main>
+  <div class="market dark" style.--dawn={game.round?.lit_panes() else 0}>
+    if game.round is some(round) {
+      <TopBar round={round}/>
+      // The key gives each try at each stall a fresh screen, with empty pans.
+      <Screen round={round} key="{round.seed} {round.catches.size} {round.visit.apologies}"/>
+    } else {
+      <Title/>
+    }
+    <dialog.ConfirmDialog/>
+  </div>
+}
+
+view Screen(round: Round) {
+  live inquiry = round.inquiry()
+
+  if round.baker() is some(baker) and @inquiry is some(inquiry) {
+    <Stall round={round} baker={baker} inquiry={inquiry}/>
+  }
+}
+
+view TopBar(round: Round) {
+  <header class="top-bar">
+    <p>
+      <span class="name">"Weigh the Baker’s Words"</span>
+      <span class="muted">"Morning no. {round.seed}"</span>
+    </p>
+    <button class="ghost small" on.click={await start_over()}>"Start over"</button>
+  </header>
+}
+
+fn start_over() {
+  is_sure = await dialog.confirm(
+    "Leave this round?",
+    detail: "The window will go dark again.",
+    accept: "Leave it",
+    decline: "Stay",
+    is_destructive: true,
+  )
+  if is_sure { game.abandon() }
 }

@@ -1,8 +1,38 @@
 import test_tabs { css, open_tab }
+import ./playing { begin_morning_one, spelled }
 
 with test_tabs
 
 test "the window starts with seven dark panes" {
   tab = open_tab("/")
   expect tab.count(css(".pane")) == 7 and tab.count(css(".pane.lit")) == 0
+}
+
+test "the first baker's words become glass, and are still there after a reload" {
+  tab = begin_morning_one()
+  tab.reload()
+  expect tab.is_visible("Morning no. 1") and tab.is_visible("Stall 1 of 7")
+  expect spelled(tab, ".bench .glass").join(" ")
+    == "MY FATHER LEFT ME THESE WEIGHTS AND I HAVE NEVER HAD A COMPLAINT "
+      + "I POLISH THEM EVERY NIGHT COME SEE HOW THEY SHINE"
+}
+
+test "the morning may be left blank, but can't be nonsense" {
+  tab = open_tab("/")
+  tab.type("Morning no.", each("0", "bread"))
+  tab.click("Begin the round")
+  expect not tab.is_visible("Yusuf")
+  tab.type("Morning no.", "")
+  tab.click("Begin the round")
+  expect tab.is_visible("Yusuf")
+}
+
+test "starting over asks first" {
+  tab = begin_morning_one()
+  tab.click("Start over")
+  tab.click("Stay")
+  expect tab.is_visible("Yusuf")
+  tab.click("Start over")
+  tab.click("Leave it")
+  expect tab.is_visible("Begin the round")
 }

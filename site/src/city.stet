@@ -37,7 +37,7 @@ view Lamp(x: Int, y: Int) {
 
 view Palm(x: Int, y: Int) {
   <g transform="translate({x} {y})">
-    <path d="M-2 0q-7 55 -3 115h8q-5 -60 -1 -115Z" fill="#a5622f"/>
+    <path d="M-2 0Q-8 40 -5 {160 - y}h8Q-2 40 2 0Z" fill="#a5622f"/>
     for i, angle in [150, 25, 185, -10, 222, -48, -92] key i {
       <path
         d="M0 0q16 -12 33 0q-16 4 -33 0Z"

@@ -1,0 +1,20 @@
+// The page's state, which is saved at every change so that a reload gives no weighing back.
+import json { Json }
+import storage
+import ./round { Round }
+
+// A morning's number is the seed of its round.
+pub type Morning = Int where 1 <= it <= 99_999, "Choose a number from 1 to 99999."
+
+data Saved is Json { round: Round? = none }
+
+live saved = storage.slot("bakers-words", Saved {})
+
+pub live round = @saved.value.round
+
+pub fn begin(morning: Morning?) {
+  seed: Int = morning else (1 + Random.below(99_999))
+  @saved.change(it => it.round = Round { seed })
+}
+
+pub fn abandon() { @saved.change(it => it.round = none) }

@@ -1,0 +1,20 @@
+// A word as a strip of colored glass, with a cell for each letter.
+import ./words { Letter }
+
+const hues = [42, 188, 350, 140, 268, 20, 215, 318, 80]
+
+// A strip keeps the color of its position in the plea, wherever it's drawn.
+pub view Glass(word: Str, position: Int, cleared: [Letter] = []) {
+  <span
+    class="glass"
+    role="img"
+    aria-label={word.lower_ascii()}
+    style.--hue={hues[position % hues.size]}
+  >
+    for i, letter in word.chars.list() key i {
+      <span class="cell" class.cleared={cleared.any(other => Char(other) == letter)}>
+        "{letter}"
+      </span>
+    }
+  </span>
+}

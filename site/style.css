@@ -33,6 +33,8 @@ h1, h2, h3 { font-weight: 400 }
 h1:focus-visible { outline: none }
 
 button:not(.plain, .small), input[inputmode] { min-height: 2.6rem }
+button:not(.plain, .ghost, .primary, .danger) { border: 1px solid #e6b45570; background: #ffffff0d }
+button:not(.plain, .primary, .danger, :disabled):hover { background: #ffffff1f }
 button.primary { padding-inline: 1.3rem; background: var(--brass); color: var(--lead); font-weight: 700 }
 button.primary:hover { background: #f5cb78 }
 
@@ -58,6 +60,7 @@ button.primary:hover { background: #f5cb78 }
 }
 
 @keyframes appear { from { opacity: 0 } }
+@keyframes drop { from { opacity: 0; translate: 0 -2.5em } }
 
 @media (prefers-reduced-motion: reduce) {
   *, ::before, ::after { animation: none !important; transition: none !important }

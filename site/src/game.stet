@@ -1,6 +1,7 @@
 // The page's state, which is saved at every change so that a reload gives no weighing back.
 import json { Json }
 import storage
+import ./balance { Load }
 import ./round { Round }
 
 // A morning's number is the seed of its round.
@@ -18,3 +19,7 @@ pub fn begin(morning: Morning?) {
 }
 
 pub fn abandon() { @saved.change(it => it.round = none) }
+
+pub fn weigh(load: Load) {
+  @saved.change(it => if edit it.round is some(current) { current.weigh(load) })
+}

@@ -4,7 +4,7 @@
   padding: 1px;
   border-radius: 0.22em;
   background: var(--lead);
-  box-shadow: 0 0.1em 0.7em hsl(var(--hue) 90% 60% / 0.3);
+  box-shadow: 0 0.1em 0.7em oklch(0.75 0.15 var(--hue) / 0.3);
   color: var(--lead);
   font-weight: 700;
   vertical-align: top;
@@ -13,17 +13,17 @@
 .cell {
   width: 1.2em;
   border-radius: 0.12em;
-  background: linear-gradient(155deg, #ffffff80, #ffffff10 45%, #00000014) hsl(var(--hue) 66% 60%);
+  background: linear-gradient(155deg, #ffffff80, #ffffff10 45%, #00000014) oklch(0.73 0.14 var(--hue));
   line-height: 1.75;
   text-align: center;
   /* The letters cloud over only once the beam has swung. */
   transition: background-color 0.6s 0.3s, color 0.6s 0.3s;
 }
 
-.cell:nth-child(even) { background-color: hsl(calc(var(--hue) + 6) 68% 66%) }
+.cell:nth-child(even) { background-color: oklch(0.78 0.13 calc(var(--hue) + 6)) }
 
 .cell.cleared {
-  background: hsl(var(--hue) 32% 27%);
-  color: hsl(var(--hue) 35% 78%);
+  background: oklch(0.36 0.05 var(--hue));
+  color: oklch(0.8 0.05 var(--hue));
   font-weight: 400;
 }

@@ -1,7 +1,7 @@
 // A word as a strip of colored glass, with a cell for each letter.
 import ./words { Letter }
 
-const hues = [42, 188, 350, 140, 268, 20, 215, 318, 80]
+const hues = [80, 200, 15, 155, 300, 50, 250, 340, 125]
 
 // A strip keeps the color of its position in the plea, wherever it's drawn.
 pub view Glass(word: Str, position: Int, cleared: [Letter] = []) {

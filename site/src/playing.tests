@@ -13,3 +13,18 @@ pub fn begin_morning_one() -> BrowserTab {
 pub fn spelled(tab: BrowserTab, selector: Str) -> List<Text> {
   tab.texts(css(selector)).map(text => text.replace(" ", ""))
 }
+
+// The strip on the counter, for a word that was said once.
+pub fn strip(word: Str) -> Text { css(".strip:has([aria-label={word}])") }
+
+pub fn load_pans(tab: BrowserTab, left: Str, right: Str) {
+  if not tab.is_disabled("Clear the pans") { tab.click("Clear the pans") }
+  for word in "{left} {right} {right}".words() { tab.click(strip(word)) }
+}
+
+pub fn weigh(tab: BrowserTab, left: Str, right: Str) {
+  load_pans(tab, left, right)
+  tab.click("Weigh")
+}
+
+pub fn drawn_tilt(tab: BrowserTab) -> Text? { tab.attribute(css(".scales"), "data-tilt") }

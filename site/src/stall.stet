@@ -1,19 +1,18 @@
 // The screen for one stall.
 import ./bakers { Baker, speech }
+import ./balance { empty_load }
+import ./bench { Bench }
 import ./city_window { CityWindow }
-import ./glass { Glass }
 import ./inquiry { Inquiry }
 import ./portrait { Portrait }
 import ./round { Round }
 
 pub view Stall(round: Round, baker: Baker, inquiry: Inquiry) {
+  var load = empty_load(inquiry.plea.words)
+
   <main class="stall">
     <Greeting baker={baker}/>
-    <div class="bench">
-      for position, word in inquiry.plea.words key position {
-        <Glass word={word} position={position}/>
-      }
-    </div>
+    <Bench inquiry={inquiry} load={edit @load}/>
     <aside class="progress">
       <CityWindow caught={round.catches.map(caught => caught.letter)}/>
       <p class="eyebrow">"Stall {Int(baker) + 1} of {Baker.all.size}"</p>

@@ -1,0 +1,21 @@
+.bench { grid-area: bench; min-width: 0 }
+.controls { display: flex; flex-wrap: wrap; gap: 0.6rem; align-items: center; margin-top: 0.8rem }
+.controls .primary { min-width: 8rem }
+.standing { flex: 1 1 17rem }
+.report.is-read { color: var(--brass); font-weight: 700 }
+.tokens { display: flex; gap: 0.3rem; align-items: center; font-size: 0.95rem }
+
+.token {
+  width: 0.85rem;
+  height: 0.85rem;
+  border: 1px solid var(--brass);
+  border-radius: 50%;
+  background: radial-gradient(circle at 35% 30%, #fbe6a8, #b9832e);
+}
+
+.token.spent { background: none; opacity: 0.5 }
+
+@media (max-width: 36rem) {
+  .standing { flex-basis: 100% }
+  .controls button { flex: 1 }
+}

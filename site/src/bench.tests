@@ -1,0 +1,63 @@
+import test_tabs { css, wait }
+import ./playing { begin_morning_one, drawn_tilt, load_pans, spelled, strip, weigh }
+
+with test_tabs
+
+test "taps take a word to the left pan, the right pan and back" {
+  tab = begin_morning_one()
+  for heaps in [["FATHER", ""], ["", "FATHER"], ["", ""]] {
+    tab.click(strip("father"))
+    expect [spelled(tab, ".pan-left .glass").join(""), spelled(tab, ".pan-right .glass").join("")]
+      == heaps
+    expect tab.is_disabled("Weigh") and tab.is_visible("Put at least one word on each pan.")
+  }
+}
+
+test "the arrow keys move a word, and a tap on the pan takes it off" {
+  tab = begin_morning_one()
+  tab.press_in(strip("father"), "left")
+  tab.press_in(strip("my"), "left")
+  tab.press_in(strip("never"), "right")
+  tab.press_in(strip("a"), "right")
+  expect tab.texts(css(".tally")) == ["8 letters", "6 letters"]
+  tab.press_in(strip("my"), "down")
+  tab.click("Take off never")
+  expect tab.texts(css(".tally")) == ["6 letters", "1 letter"]
+}
+
+// C is hollow, so "come" weighs three.
+test "the heavier pan is drawn lower, and the page says so" {
+  set_time_limit(120s)
+  tab = begin_morning_one()
+  for (word, report, drop) in [
+    ("they", "The left pan sinks.", 1),
+    ("see", "The beam stays level.", 0),
+    ("my", "The right pan sinks.", -1),
+  ] {
+    weigh(tab, word, "come")
+    wait(2s)
+    expect tab.is_visible(report)
+    gap = tab.bounding_box(css(".pan-left")).y - tab.bounding_box(css(".pan-right")).y
+    expect gap.round().to_int_clamped(-1, 1) == drop
+  }
+}
+
+test "changing the load pins the beam, and a load that's been weighed isn't paid for twice" {
+  tab = begin_morning_one()
+  weigh(tab, "father", "never")
+  expect drawn_tilt(tab) == "left" and tab.is_focused("Clear the pans")
+  tab.click(strip("my"))
+  expect drawn_tilt(tab) == "pinned" and tab.is_visible("The beam is pinned until you weigh.")
+  tab.click("Take off my")
+  expect drawn_tilt(tab) == "left" and tab.is_disabled("Weigh")
+  expect tab.is_visible("4 weighings left") and tab.count(css(".token.spent")) == 1
+}
+
+test "the weighings run out, and a reload doesn't bring them back" {
+  tab = begin_morning_one()
+  for word in ["my", "me", "and", "had", "see"] { weigh(tab, word, "how") }
+  tab.reload()
+  load_pans(tab, "father", "never")
+  expect tab.is_visible("0 weighings left") and tab.is_disabled("Weigh")
+  expect drawn_tilt(tab) == "pinned"
+}

@@ -1,0 +1,18 @@
+// The sentences in which the page reports on an inquiry.
+import ./balance { Place, Tilt }
+import ./inquiry { Inquiry }
+
+pub table tilt_phrase(tilt: Tilt) -> Str {
+  :left  => "The left pan sinks"
+  :level => "The beam stays level"
+  :right => "The right pan sinks"
+}
+
+pub fn beam_report(inquiry: Inquiry, load: [Place]) -> Text {
+  if inquiry.reading(load) is some(seen) { return "{tilt_phrase(seen)}." }
+  match inquiry.refusal(load) {
+    none => "The beam is pinned until you weigh."
+    some(:none_left) => "No weighings are left. Name the letter."
+    else => "Put at least one word on each pan."
+  }
+}

@@ -38,6 +38,9 @@ button:not(.plain, .primary, .danger, :disabled):hover { background: #ffffff1f }
 button.primary { padding-inline: 1.3rem; background: var(--brass); color: var(--lead); font-weight: 700 }
 button.primary:hover { background: #f5cb78 }
 
+dialog { border: 1px solid var(--rule); background: #201c38; color: var(--paper) }
+dialog h2 { font-size: 1.6rem }
+
 /* The first screen, the verdicts and the last screen set the window beside a tale. */
 .spread {
   display: grid;

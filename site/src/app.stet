@@ -1,11 +1,13 @@
 import widgets/dialog
+import ./finale { Finale }
 import ./game
+import ./outcome { Outcome }
 import ./round { Round }
 import ./stall { Stall }
 import ./title { Title }
 
 view Page() {
-  <div class="market dark" style.--dawn={game.round?.lit_panes() else 0}>
+  <div class="market dark" style.--dawn={game.round.map(round => round.caught().size) else 0}>
     if game.round is some(round) {
       <TopBar round={round}/>
       // The key gives each try at each stall a fresh screen, with empty pans.
@@ -21,7 +23,13 @@ view Screen(round: Round) {
   live inquiry = round.inquiry()
 
   if round.baker() is some(baker) and @inquiry is some(inquiry) {
-    <Stall round={round} baker={baker} inquiry={inquiry}/>
+    if round.finding() is some(finding) {
+      <Outcome round={round} baker={baker} finding={finding}/>
+    } else {
+      <Stall round={round} baker={baker} inquiry={inquiry}/>
+    }
+  } else {
+    <Finale round={round}/>
   }
 }
 

@@ -3,6 +3,7 @@ import json { Json }
 import storage
 import ./balance { Load }
 import ./round { Round }
+import ./words { Letter }
 
 // A morning's number is the seed of its round.
 pub type Morning = Int where 1 <= it <= 99_999, "Choose a number from 1 to 99999."
@@ -22,4 +23,12 @@ pub fn abandon() { @saved.change(it => it.round = none) }
 
 pub fn weigh(load: Load) {
   @saved.change(it => if edit it.round is some(current) { current.weigh(load) })
+}
+
+pub fn name(letter: Letter) {
+  @saved.change(it => if edit it.round is some(current) { current.name(letter) })
+}
+
+pub fn move_on() {
+  @saved.change(it => if edit it.round is some(current) { current.move_on() })
 }

@@ -28,3 +28,20 @@ pub fn weigh(tab: BrowserTab, left: Str, right: Str) {
 }
 
 pub fn drawn_tilt(tab: BrowserTab) -> Text? { tab.attribute(css(".scales"), "data-tilt") }
+
+pub fn name(tab: BrowserTab, letter: Str) {
+  tab.click(css("button", text: "Name the false letter"))
+  tab.click(css("dialog .letters button", text: letter))
+  tab.click("Name {letter}")
+}
+
+// Begins morning no. 1, and guesses right at this many stalls.
+pub fn walk_past(stalls: Int) -> BrowserTab {
+  tab = begin_morning_one()
+  for letter in "CEEHRIN"[..stalls].chars {
+    name(tab, "{letter}")
+    tab.click(css(".tale .primary"))
+  }
+
+  tab
+}

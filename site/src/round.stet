@@ -51,8 +51,13 @@ fn Round.has_caught_here(self) -> Bool {
   @finding() is some(finding) and finding.verdict != :mistaken
 }
 
-pub fn Round.lit_panes(self) -> Int {
-  @catches.size + (if @has_caught_here() { 1 } else { 0 })
+// The letters that light the window, one to a pane.
+pub fn Round.caught(self) -> List<Letter> {
+  claim result.size == @catches.size + (if @has_caught_here() { 1 } else { 0 })
+
+  var letters = @catches.map(earlier => earlier.letter)
+  if @has_caught_here() and @visit.named is some(letter) { letters.push(letter) }
+  letters
 }
 
 pub fn Round.weigh(edit self, load: [Place]) {

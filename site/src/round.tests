@@ -21,13 +21,13 @@ test "each catch lights one pane, and seven end the round" (seed: Int) {
   var round = Round { seed }
   for stall in 0..7 {
     round.move_on()
-    expect round.lit_panes() == stall
+    expect round.caught().size == stall
     round.name(round.answer())
-    expect round.lit_panes() == stall + 1
+    expect round.caught().size == stall + 1
     round.move_on()
   }
 
-  expect round.baker() is none and round.lit_panes() == 7
+  expect round.baker() is none and round.caught().size == 7
 }
 
 test "a mistake lights nothing, and the stall begins again" {
@@ -40,7 +40,7 @@ test "a mistake lights nothing, and the stall begins again" {
   expect round.visit.loads.size == 1
   round.name('Z')
   round.name(round.answer())
-  expect round.finding()?.verdict == :mistaken and round.lit_panes() == 0
+  expect round.finding()?.verdict == :mistaken and round.caught().size == 0
   round.move_on()
   expect round == Round { seed: 1, visit: Visit { apologies: 1 } }
 }

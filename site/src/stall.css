@@ -11,6 +11,7 @@
   padding: clamp(0.5rem, 12vh - 5.5rem, 4rem) 1.5rem 1.5rem;
 }
 
+.notes { grid-area: notes; display: flex; flex-direction: column; gap: 0.9rem; min-width: 0 }
 .progress { grid-area: progress; display: grid; gap: 0.9rem; align-content: start; text-align: center }
 .arrival { color: var(--faded); font-style: italic }
 

@@ -4,6 +4,7 @@ import ./balance { empty_load }
 import ./bench { Bench }
 import ./city_window { CityWindow }
 import ./inquiry { Inquiry }
+import ./naming { Naming }
 import ./portrait { Portrait }
 import ./round { Round }
 
@@ -13,8 +14,9 @@ pub view Stall(round: Round, baker: Baker, inquiry: Inquiry) {
   <main class="stall">
     <Greeting baker={baker}/>
     <Bench inquiry={inquiry} load={edit @load}/>
+    <div class="notes"><Naming inquiry={inquiry}/></div>
     <aside class="progress">
-      <CityWindow caught={round.catches.map(caught => caught.letter)}/>
+      <CityWindow caught={round.caught()}/>
       <p class="eyebrow">"Stall {Int(baker) + 1} of {Baker.all.size}"</p>
       <p class="arrival">{baker.story().arrival}</p>
     </aside>

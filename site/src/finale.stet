@@ -1,0 +1,39 @@
+// The last screen, with the whole window alight.
+import ./bakers { Baker }
+import ./city_window { CityWindow }
+import ./game
+import ./portrait { Portrait }
+import ./round { Catch, Round }
+
+pub view Finale(round: Round) {
+  <main class="spread">
+    <CityWindow caught={round.caught()}/>
+    <div class="tale">
+      <p class="eyebrow">"Sunrise"</p>
+      <h1 tabindex="-1" autofocus>"The city is awake."</h1>
+      <p>
+        "In forty years, the balance never once lied to you, and never once told you why. "
+        "You hand it to Salim, your apprentice, and walk home along the river with a warm loaf "
+        "under your arm. It is a little too heavy."
+      </p>
+      <ol class="bakers">
+        for i, caught in round.catches key i {
+          <li>
+            <Portrait baker={Baker.all[i]}/>
+            <b class.lucky={not caught.is_certain}>"{Char(caught.letter)}"</b>
+            {Baker.all[i].called}
+          </li>
+        }
+      </ol>
+      <p class="summary">{summary(round.catches)}</p>
+      <div><button class="primary" on.click={game.abandon()}>"Walk another morning"</button></div>
+    </div>
+  </main>
+}
+
+fn summary(catches: [Catch]) -> Text {
+  proved = catches.count(caught => caught.is_certain)
+  weighings = catches.sum(caught => caught.weighings).with_noun("weighing", "weighings")
+  apologies = catches.sum(caught => caught.apologies).with_noun("apology", "apologies")
+  "{proved} of {catches.size} proved by the balance, with {weighings} and {apologies}."
+}

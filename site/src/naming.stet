@@ -1,0 +1,38 @@
+// Naming the false letter. It can't be taken back, so it takes a choice and then a second press.
+import widgets/dialog { Dialog }
+import ./game
+import ./inquiry { Inquiry }
+import ./words { Letter, letters_in }
+
+pub view Naming(inquiry: Inquiry) {
+  var is_open = false
+
+  <button on.click={@is_open = true}>"Name the false letter"</button>
+  if @is_open {
+    <Choice letters={letters_in(inquiry.plea.words)} on.close={@is_open = false}/>
+  }
+}
+
+view Choice(letters: [Letter], on.close) {
+  var chosen: Letter? = none
+
+  <Dialog aria-label="Name the false letter" on.close={on.close()}>
+    <div class="choice">
+      <h2>"Which letter is false?"</h2>
+      <div class="letters">
+        for letter in letters {
+          <button class="plain" aria-pressed={@chosen == letter} on.click={@chosen = letter}>
+            "{Char(letter)}"
+          </button>
+        }
+      </div>
+      <p class="muted">"Name a true letter, and you must apologize and begin this stall again."</p>
+      <div class="row">
+        <button on.click={on.close()}>"Not yet"</button>
+        if @chosen is some(letter) {
+          <button class="primary end" on.click={game.name(letter)}>"Name {Char(letter)}"</button>
+        }
+      </div>
+    </div>
+  </Dialog>
+}

@@ -1,0 +1,60 @@
+// What follows the naming of a letter: the baker's story, or the inspector's apology.
+import ./bakers { Baker }
+import ./city_window { CityWindow }
+import ./game
+import ./inquiry { Finding }
+import ./portrait { Portrait }
+import ./round { Round }
+
+pub view Outcome(round: Round, baker: Baker, finding: Finding) {
+  live is_caught = finding.verdict != :mistaken
+
+  <main class="spread">
+    <CityWindow caught={round.caught()} is_kindling={@is_caught}/>
+    <div class="tale">
+      if @is_caught {
+        <Confession baker={baker} finding={finding}/>
+      } else {
+        <Apology baker={baker} finding={finding}/>
+      }
+    </div>
+  </main>
+}
+
+view Heading(baker: Baker, above: Str, title: Str) {
+  <header class="heading">
+    <Portrait baker={baker}/>
+    <div>
+      <p class="eyebrow">{above}</p>
+      <h1 tabindex="-1" autofocus>{title}</h1>
+    </div>
+  </header>
+}
+
+view Confession(baker: Baker, finding: Finding) {
+  <Heading
+    baker={baker}
+    above={if finding.verdict == :certain { "Proved by the balance" } else { "A lucky guess" }}
+    title="The {Char(finding.named)} is {finding.truth.fault.name}."
+  />
+  <p>{baker.story().reason}</p>
+  <p class="ruling">{baker.story().ruling}</p>
+  <div>
+    <button class="primary" on.click={game.move_on()}>
+      if Baker.all.last() == baker { "Close the ledger" } else { "Walk on" }
+    </button>
+  </div>
+}
+
+view Apology(baker: Baker, finding: Finding) {
+  <Heading baker={baker} above="A mistake" title="The {Char(finding.named)} is true."/>
+  <p>
+    "{baker.called} waits while you try it again, and is kind enough to say nothing. "
+    "The false letter was {Char(finding.truth.letter)}."
+  </p>
+  <p class="ruling">
+    "You beg pardon, sweep the counter, and ask to hear it all once more. "
+    "The words will fall the same, but a different letter will be false."
+  </p>
+  <div><button class="primary" on.click={game.move_on()}>"Hear the plea again"</button></div>
+}

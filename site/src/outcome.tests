@@ -1,0 +1,69 @@
+import test_tabs { css }
+import ./playing { begin_morning_one, drawn_tilt, name, walk_past, weigh }
+import ./round { false_letter }
+
+with test_tabs
+
+test "the right letter lights the baker's pane, and the next stall starts afresh" {
+  tab = begin_morning_one()
+  weigh(tab, "father", "never")
+  name(tab, "C")
+  expect tab.is_visible("The C is hollow.") and tab.is_visible("A lucky guess")
+  expect tab.attribute(css(".pane.lit"), "data-baker") == "yusuf"
+  tab.click("Walk on")
+  expect tab.is_visible("Maryam") and tab.is_visible("Stall 2 of 7")
+  expect tab.is_visible("4 weighings left") and tab.count(css(".pan .glass")) == 0
+  expect tab.texts(css(".seal")) == ["C"]
+}
+
+test "a wrong letter lights nothing, survives a reload, and changes the answer" {
+  tab = begin_morning_one()
+  weigh(tab, "father", "never")
+  name(tab, "F")
+  tab.reload()
+  expect tab.is_visible("The F is true.") and tab.has_text(css(".tale"), "The false letter was C.")
+  expect tab.count(css(".pane.lit")) == 0
+  tab.click("Hear the plea again")
+  expect tab.is_visible("Yusuf") and tab.is_visible("5 weighings left")
+  name(tab, "C")
+  expect tab.is_visible("The C is true.")
+}
+
+test "a choice that's abandoned names nothing, and is forgotten" {
+  tab = begin_morning_one()
+  tab.click("Name the false letter")
+  tab.click(css("dialog .letters button", text: "F"))
+  expect tab.is_visible("Name F")
+  if each(true, false) { tab.click("Not yet") } else { tab.press("escape") }
+  tab.click("Name the false letter")
+  expect not tab.is_visible("Name F")
+}
+
+test "the last baker's letter is heavy, and the last screen adds up the round" {
+  tab = walk_past(5)
+  weigh(tab, "sit", "eat")
+  weigh(tab, "here", "rest")
+  name(tab, "I")
+  expect tab.is_visible("Proved by the balance")
+  tab.click("Walk on")
+  weigh(tab, "one", "home")
+  expect drawn_tilt(tab) == "level"
+  name(tab, "N")
+  expect tab.is_visible("The N is heavy.")
+  tab.click("Close the ledger")
+  expect tab.count(css(".pane.lit")) == 7 and tab.texts(css(".seal")).join("") == "CEEHRIN"
+  expect tab.texts(css(".bakers li"))
+    == ["C Yusuf", "E Maryam", "E Zaynab", "H Ishaq", "R Farrukh", "I Dawud", "N Umm Khalil"]
+  expect tab.is_visible("1 of 7 proved by the balance, with 3 weighings and 0 apologies.")
+  tab.click("Walk another morning")
+  expect tab.count(css(".pane.lit")) == 0
+}
+
+test "an apology is still counted at the end" {
+  tab = walk_past(6)
+  name(tab, "O")
+  tab.click("Hear the plea again")
+  name(tab, "{Char(false_letter(1, :umm_khalil, 1).letter)}")
+  tab.click("Close the ledger")
+  expect tab.is_visible("0 of 7 proved by the balance, with 0 weighings and 1 apology.")
+}

@@ -5,8 +5,9 @@ import ./game
 import ./inquiry { Inquiry }
 import ./phrases { beam_report }
 import ./scales { Scales }
+import ./words { Letter }
 
-pub view Bench(inquiry: Inquiry, edit load: Load) {
+pub view Bench(inquiry: Inquiry, cleared: [Letter], edit load: Load) {
   live words = inquiry.plea.words
   live reading = inquiry.reading(@load)
 
@@ -24,9 +25,10 @@ pub view Bench(inquiry: Inquiry, edit load: Load) {
       words={@words}
       load={@load}
       reading={@reading}
+      cleared={cleared}
       on.take_off={put(Move { position: value, to: :counter })}
     />
-    <Counter words={@words} load={@load} on.move={put(value)}/>
+    <Counter words={@words} load={@load} cleared={cleared} on.move={put(value)}/>
     <div class="controls">
       <div class="standing">
         <p class="report" class.is-read={@reading is not none} role="status">

@@ -2,6 +2,7 @@
 // the pointer, and a second tap finds the same word.
 import ./balance { Load, Place }
 import ./glass { Glass }
+import ./words { Letter }
 
 pub data Move { position: Int, to: Place }
 
@@ -11,7 +12,7 @@ table after_tap(place: Place) -> Place {
   :right   => :counter
 }
 
-pub view Counter(words: [Text], load: Load, on.move: Move) {
+pub view Counter(words: [Text], load: Load, cleared: [Letter], on.move: Move) {
   <div class="counter" class.sparse={words.size < 12} role="group" aria-label="The counter">
     for position, word in words key position {
       place = load[position]
@@ -24,7 +25,7 @@ pub view Counter(words: [Text], load: Load, on.move: Move) {
         on.keydown.right.prevent={on.move(Move { position, to: :right })}
         on.keydown.down.prevent={on.move(Move { position, to: :counter })}
       >
-        <Glass word={word} position={position}/>
+        <Glass word={word} position={position} cleared={cleared}/>
         if place != :counter { <span class="whereabouts">{place.name}</span> }
       </button>
     }

@@ -32,3 +32,7 @@ pub fn name(letter: Letter) {
 pub fn move_on() {
   @saved.change(it => if edit it.round is some(current) { current.move_on() })
 }
+
+pub fn toggle_crossed_out(letter: Letter) {
+  @saved.change(it => if edit it.round is some(current) { current.toggle_crossed_out(letter) })
+}

@@ -12,6 +12,8 @@
   text-align: center;
 }
 
+.letters .cleared { background: #35405a; color: #c3cbe0; font-weight: 400 }
+
 .letters button[aria-pressed="true"] {
   background: var(--brass);
   box-shadow: 0 0 0 2px var(--paper), 0 0 1.2rem var(--brass);

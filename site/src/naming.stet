@@ -4,24 +4,42 @@ import ./game
 import ./inquiry { Inquiry }
 import ./words { Letter, letters_in }
 
-pub view Naming(inquiry: Inquiry) {
+pub view Naming(inquiry: Inquiry, cleared: [Letter]) {
   var is_open = false
+  live letters = letters_in(inquiry.plea.words)
+  live standing = @letters.filter(letter => not cleared.has(letter))
+  live last_standing = if @standing.size == 1 { @standing.first() } else { none }
 
-  <button on.click={@is_open = true}>"Name the false letter"</button>
+  <button
+    class.primary={@last_standing is not none or inquiry.weighings_left() == 0}
+    on.click={@is_open = true}
+  >
+    "Name the false letter"
+  </button>
   if @is_open {
-    <Choice letters={letters_in(inquiry.plea.words)} on.close={@is_open = false}/>
+    <Choice
+      letters={@letters}
+      cleared={cleared}
+      first_choice={@last_standing}
+      on.close={@is_open = false}
+    />
   }
 }
 
-view Choice(letters: [Letter], on.close) {
-  var chosen: Letter? = none
+view Choice(letters: [Letter], cleared: [Letter], first_choice: Letter?, on.close) {
+  var chosen = first_choice
 
   <Dialog aria-label="Name the false letter" on.close={on.close()}>
     <div class="choice">
       <h2>"Which letter is false?"</h2>
       <div class="letters">
         for letter in letters {
-          <button class="plain" aria-pressed={@chosen == letter} on.click={@chosen = letter}>
+          <button
+            class="plain"
+            class.cleared={cleared.has(letter)}
+            aria-pressed={@chosen == letter}
+            on.click={@chosen = letter}
+          >
             "{Char(letter)}"
           </button>
         }

@@ -1,6 +1,7 @@
 // The sentences in which the page reports on an inquiry.
 import ./balance { Place, Tilt }
 import ./inquiry { Inquiry }
+import ./words { Fault }
 
 pub table tilt_phrase(tilt: Tilt) -> Str {
   :left  => "The left pan sinks"
@@ -15,4 +16,13 @@ pub fn beam_report(inquiry: Inquiry, load: [Place]) -> Text {
     some(:none_left) => "No weighings are left. Name the letter."
     else => "Put at least one word on each pan."
   }
+}
+
+pub fn what_to_find(faults: [Fault]) -> Text {
+  ways = faults.map(fault => match fault {
+    :hollow => "hollow and weighs nothing"
+    :heavy => "heavy and weighs double"
+  })
+
+  "One of these letters is {ways.join(", or else is ")}."
 }

@@ -4,17 +4,24 @@ import ./balance { empty_load }
 import ./bench { Bench }
 import ./city_window { CityWindow }
 import ./inquiry { Inquiry }
+import ./ledger { Ledger }
 import ./naming { Naming }
 import ./portrait { Portrait }
 import ./round { Round }
+import ./slate { Slate }
 
 pub view Stall(round: Round, baker: Baker, inquiry: Inquiry) {
   var load = empty_load(inquiry.plea.words)
+  live cleared = round.visit.crossed_out
 
   <main class="stall">
     <Greeting baker={baker}/>
-    <Bench inquiry={inquiry} load={edit @load}/>
-    <div class="notes"><Naming inquiry={inquiry}/></div>
+    <Bench inquiry={inquiry} cleared={@cleared} load={edit @load}/>
+    <div class="notes">
+      <Slate inquiry={inquiry} cleared={@cleared}/>
+      <Naming inquiry={inquiry} cleared={@cleared}/>
+      <Ledger inquiry={inquiry}/>
+    </div>
     <aside class="progress">
       <CityWindow caught={round.caught()}/>
       <p class="eyebrow">"Stall {Int(baker) + 1} of {Baker.all.size}"</p>

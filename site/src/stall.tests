@@ -1,0 +1,41 @@
+import test_tabs { css }
+import ./playing { begin_morning_one, spelled, walk_past, weigh }
+
+with test_tabs
+
+test "the ledger records each weighing the right way round" {
+  tab = begin_morning_one()
+  expect tab.is_visible("Nothing weighed yet.")
+  weigh(tab, "father", "never")
+  weigh(tab, "my a", "come")
+  weigh(tab, "come", "they")
+  expect spelled(tab, ".ledger li")
+    == ["FATHERoutweighedNEVER", "MYAbalancedCOME", "COMEweighedlessthanTHEY"]
+}
+
+test "a letter that's crossed out clouds over in every strip, until it's restored" {
+  tab = walk_past(5)
+  expect tab.texts(css(".chalk b")).join("") == "AEHIRST"
+  tab.click("Cross out T")
+  tab.reload()
+  expect tab.texts(css(".counter .cleared")) == ["T", "T", "T"]
+  tab.click("Cross out T")
+  expect tab.count(css(".counter .cleared")) == 0
+}
+
+test "the last letter on the slate is offered for naming" {
+  tab = walk_past(5)
+  for letter in "AEHIST".chars { tab.click("Cross out {letter}") }
+  tab.click("Name the false letter")
+  expect tab.is_visible("Name R")
+}
+
+test "the slate says when a letter may be heavy" {
+  expect walk_past(each(4, 6)).is_visible(
+    "One of these letters is hollow and weighs nothing, or else is heavy and weighs double."
+  )
+}
+
+test "the slate says when a letter is known to be hollow" {
+  expect begin_morning_one().is_visible("One of these letters is hollow and weighs nothing.")
+}

@@ -1,4 +1,5 @@
 // Where the weighing is done: the balance, the counter and their buttons.
+import ./apprentice { Forecast }
 import ./balance { Load, empty_load }
 import ./counter { Counter, Move }
 import ./game
@@ -29,6 +30,7 @@ pub view Bench(inquiry: Inquiry, cleared: [Letter], edit load: Load) {
       on.take_off={put(Move { position: value, to: :counter })}
     />
     <Counter words={@words} load={@load} cleared={cleared} on.move={put(value)}/>
+    if game.has_apprentice { <Forecast inquiry={inquiry} load={@load}/> }
     <div class="controls">
       <div class="standing">
         <p class="report" class.is-read={@reading is not none} role="status">

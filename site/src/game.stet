@@ -8,11 +8,14 @@ import ./words { Letter }
 // A morning's number is the seed of its round.
 pub type Morning = Int where 1 <= it <= 99_999, "Choose a number from 1 to 99999."
 
-data Saved is Json { round: Round? = none }
+data Saved is Json { round: Round? = none, has_apprentice: Bool = true }
 
 live saved = storage.slot("bakers-words", Saved {})
 
 pub live round = @saved.value.round
+pub live has_apprentice = @saved.value.has_apprentice
+
+pub fn set_apprentice(is_helping: Bool) { @saved.change(it => it.has_apprentice = is_helping) }
 
 pub fn begin(morning: Morning?) {
   seed: Int = morning else (1 + Random.below(99_999))

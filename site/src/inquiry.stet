@@ -57,6 +57,13 @@ pub fn Inquiry.new(plea: Plea, truth: Flaw) -> Inquiry {
 
 pub fn Inquiry.weighings_left(self) -> Size { @plea.allowed_weighings - @weighings.size }
 
+// The letters that the weighings have shown to be true.
+pub fn Inquiry.cleared(self) -> List<Letter> {
+  claim not result.has(@truth.letter)
+
+  letters_in(@plea.words).filter(letter => not @suspects.any(flaw => flaw.letter == letter))
+}
+
 // What the beam did under this load, if it has been weighed.
 pub fn Inquiry.reading(self, load: [Place]) -> Tilt? {
   claim if result is some(seen) { seen == tilt(@plea.words, load, @truth) }

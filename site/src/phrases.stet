@@ -1,6 +1,7 @@
 // The sentences in which the page reports on an inquiry.
+import ./bakers { Baker }
 import ./balance { Place, Tilt }
-import ./inquiry { Inquiry }
+import ./inquiry { Inquiry, letters_of }
 import ./words { Fault }
 
 pub table tilt_phrase(tilt: Tilt) -> Str {
@@ -25,4 +26,27 @@ pub fn what_to_find(faults: [Fault]) -> Text {
   })
 
   "One of these letters is {ways.join(", or else is ")}."
+}
+
+pub table forecast_heading(tilt: Tilt) -> Str {
+  :left  => "If the left sinks, suspect"
+  :level => "If it stays level, suspect"
+  :right => "If the right sinks, suspect"
+}
+
+pub fn advice(inquiry: Inquiry) -> Text {
+  letters = letters_of(inquiry.suspects)
+  if letters is [only] { return "Only {Char(only)} is left. You can name it safely." }
+  if inquiry.weighings.is_empty() and inquiry.plea == Baker.yusuf.plea() {
+    return "Try ‘father’ against ‘never.’ Six letters should outweigh five, "
+      + "unless one of the six is hollow."
+  }
+
+  aim = match inquiry.weighings_left() {
+    0 => "With no weighings left, you will have to guess."
+    1 => "The last weighing must send each a different way."
+    else => "Look for words that split them three ways, as evenly as you can."
+  }
+
+  "{letters.size} letters could still be false. {aim}"
 }

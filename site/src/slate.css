@@ -28,3 +28,8 @@
   color: #74868a;
   opacity: 1;
 }
+
+.chalk button:disabled { opacity: 1; cursor: default }
+.marks { color: var(--brass); font-size: 0.95rem; font-weight: 400 }
+.chalk .marks { display: block; height: 1.1rem }
+.chalk button:has(.marks) { background-position: top }

@@ -1,8 +1,10 @@
 // The screen for one stall.
+import ./apprentice { Apprentice }
 import ./bakers { Baker, speech }
 import ./balance { empty_load }
 import ./bench { Bench }
 import ./city_window { CityWindow }
+import ./game
 import ./inquiry { Inquiry }
 import ./ledger { Ledger }
 import ./naming { Naming }
@@ -12,7 +14,7 @@ import ./slate { Slate }
 
 pub view Stall(round: Round, baker: Baker, inquiry: Inquiry) {
   var load = empty_load(inquiry.plea.words)
-  live cleared = round.visit.crossed_out
+  live cleared = if game.has_apprentice { inquiry.cleared() } else { round.visit.crossed_out }
 
   <main class="stall">
     <Greeting baker={baker}/>
@@ -20,6 +22,7 @@ pub view Stall(round: Round, baker: Baker, inquiry: Inquiry) {
     <div class="notes">
       <Slate inquiry={inquiry} cleared={@cleared}/>
       <Naming inquiry={inquiry} cleared={@cleared}/>
+      <Apprentice inquiry={inquiry} load={edit @load} key={inquiry.weighings.size}/>
       <Ledger inquiry={inquiry}/>
     </div>
     <aside class="progress">

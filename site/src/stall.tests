@@ -15,6 +15,7 @@ test "the ledger records each weighing the right way round" {
 
 test "a letter that's crossed out clouds over in every strip, until it's restored" {
   tab = walk_past(5)
+  tab.click("Salim, your apprentice, helps")
   expect tab.texts(css(".chalk b")).join("") == "AEHIRST"
   tab.click("Cross out T")
   tab.reload()
@@ -25,6 +26,7 @@ test "a letter that's crossed out clouds over in every strip, until it's restore
 
 test "the last letter on the slate is offered for naming" {
   tab = walk_past(5)
+  tab.click("Salim, your apprentice, helps")
   for letter in "AEHIST".chars { tab.click("Cross out {letter}") }
   tab.click("Name the false letter")
   expect tab.is_visible("Name R")

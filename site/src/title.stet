@@ -24,6 +24,15 @@ pub view Title() {
         "Set word against word, watch the beam, and name it."
       </p>
       <form class="setting-out" on.submit={game.begin(@morning)}>
+        <label>
+          <input
+            type="checkbox"
+            role="switch"
+            checked={game.has_apprentice}
+            on.change={game.set_apprentice(checked)}
+          />
+          "Bring Salim, your apprentice, to keep track of the letters"
+        </label>
         <div class="row">
           <button class="primary">"Begin the round"</button>
           <label class="morning">

@@ -1,0 +1,73 @@
+// Salim, who keeps the slate and offers advice. He knows only what the weighings have shown.
+import ./balance { Load, Tilt, explaining }
+import ./game
+import ./inquiry { Inquiry, is_settled, letters_of }
+import ./phrases { advice, forecast_heading }
+import ./slate { FaultMarks }
+import ./strategy { sure_load }
+import ./words { Flaw }
+
+pub view Apprentice(inquiry: Inquiry, edit load: Load) {
+  var is_stumped = false
+
+  fn load_pans() {
+    match sure_load(inquiry.plea.words, inquiry.suspects, inquiry.weighings_left()) {
+      some(sure) => @load = sure
+      none => @is_stumped = true
+    }
+  }
+
+  <section class="apprentice" aria-label="Your apprentice">
+    <label>
+      <input
+        type="checkbox"
+        role="switch"
+        checked={game.has_apprentice}
+        on.change={game.set_apprentice(checked)}
+      />
+      "Salim, your apprentice, helps"
+    </label>
+    if game.has_apprentice {
+      <p class="advice" role="status">
+        if @is_stumped {
+          "“I can’t see a sure way from here. We may need luck.”"
+        } else {
+          "“{advice(inquiry)}”"
+        }
+      </p>
+      if inquiry.weighings_left() > 0 and not is_settled(inquiry.suspects) {
+        <button class="small" on.click={load_pans()}>"Let Salim load the pans"</button>
+      }
+    }
+  </section>
+}
+
+// Shows which suspects each tilt would leave, before a weighing is spent.
+pub view Forecast(inquiry: Inquiry, load: Load) {
+  live can_weigh = inquiry.refusal(load) is none
+
+  <dl class="forecast" class.idle={not @can_weigh}>
+    for seen in Tilt.all {
+      <div>
+        <dt>{forecast_heading(seen)}</dt>
+        <dd>
+          if @can_weigh {
+            <Suspects
+              flaws={explaining(inquiry.plea.words, inquiry.suspects, load, seen)}
+              shows_faults={inquiry.plea.faults.size > 1}
+            />
+          }
+        </dd>
+      </div>
+    }
+  </dl>
+}
+
+view Suspects(flaws: [Flaw], shows_faults: Bool) {
+  if flaws.is_empty() { <i class="muted">"none"</i> }
+  for letter in letters_of(flaws) {
+    <b>
+      "{Char(letter)}" if shows_faults { <FaultMarks letter={letter} suspects={flaws}/> }
+    </b>
+  }
+}

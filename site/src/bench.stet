@@ -1,8 +1,11 @@
 // Where the weighing is done: the balance, the counter and their buttons.
+import page
+import extra/sortable/dragging { Point }
 import ./apprentice { Forecast }
-import ./balance { Load, empty_load }
+import ./balance { Load, Place, empty_load }
 import ./counter { Counter, Move }
 import ./game
+import ./glass { Glass }
 import ./inquiry { Inquiry }
 import ./phrases { beam_report }
 import ./scales { Scales }
@@ -12,7 +15,28 @@ pub view Bench(inquiry: Inquiry, cleared: [Letter], edit load: Load) {
   live words = inquiry.plea.words
   live reading = inquiry.reading(@load)
 
+  // The position of the word that's being dragged.
+  var held: Int? = none
+  live drag = dragging.drag<Int>(
+    on.lift: @held = value,
+    on.follow: {},
+    on.drop: put_down(),
+    on.cancel: @held = none,
+  )
+
+  task call_off_drag {
+    run while @held is not none
+
+    await Window.wait_for_key("Escape")
+    @held = none
+  }
+
   fn put(move: Move) { @load[move.position] = move.to }
+
+  fn put_down() {
+    position = @held.take() else return
+    put(Move { position, to: place_under(@drag.pointer) })
+  }
 
   fn weigh() {
     game.weigh(@load)
@@ -21,15 +45,31 @@ pub view Bench(inquiry: Inquiry, cleared: [Letter], edit load: Load) {
     Window.focus("clear-pans")
   }
 
-  <section class="bench" aria-label="The balance">
+  <section
+    class="bench"
+    aria-label="The balance"
+    on.touchmove={if @drag.is_lifted { event.prevent_default() }}
+  >
     <Scales
       words={@words}
       load={@load}
       reading={@reading}
       cleared={cleared}
+      on.grip={@drag.begin(value.position, value.handle)}
       on.take_off={put(Move { position: value, to: :counter })}
     />
-    <Counter words={@words} load={@load} cleared={cleared} on.move={put(value)}/>
+    <Counter
+      words={@words}
+      load={@load}
+      cleared={cleared}
+      on.move={put(value)}
+      on.grip={@drag.begin(value.position, value.handle)}
+    />
+    if @held is some(position) {
+      <div class="held" style.left="{@drag.pointer.x}px" style.top="{@drag.pointer.y}px">
+        <Glass word={@words[position]} position={position} cleared={cleared}/>
+      </div>
+    }
     if game.has_apprentice { <Forecast inquiry={inquiry} load={@load}/> }
     <div class="controls">
       <div class="standing">
@@ -50,6 +90,18 @@ pub view Bench(inquiry: Inquiry, cleared: [Letter], edit load: Load) {
       </button>
     </div>
   </section>
+}
+
+// A word that's dropped anywhere but on a pan goes back to the counter.
+fn place_under(pointer: Point) -> Place {
+  for side in [Place.left, Place.right] {
+    pan = page.rect(".pan-{side.name}") else continue
+    if 0.0 <= pointer.x - pan.x <= pan.width and 0.0 <= pointer.y - pan.y <= pan.height {
+      return side
+    }
+  }
+
+  :counter
 }
 
 view Tokens(left: Int, allowed: Int) {

@@ -4,6 +4,7 @@ import ./playing { begin_morning_one, drawn_tilt, load_pans, spelled, strip, wei
 with test_tabs
 
 test "taps take a word to the left pan, the right pan and back" {
+  set_time_limit(120s)
   tab = begin_morning_one()
   for heaps in [["FATHER", ""], ["", "FATHER"], ["", ""]] {
     tab.click(strip("father"))
@@ -14,6 +15,7 @@ test "taps take a word to the left pan, the right pan and back" {
 }
 
 test "the arrow keys move a word, and a tap on the pan takes it off" {
+  set_time_limit(120s)
   tab = begin_morning_one()
   tab.press_in(strip("father"), "left")
   tab.press_in(strip("my"), "left")
@@ -48,7 +50,7 @@ test "changing the load pins the beam, and a load that's been weighed isn't paid
   expect drawn_tilt(tab) == "left" and tab.is_focused("Clear the pans")
   tab.click(strip("my"))
   expect drawn_tilt(tab) == "pinned" and tab.is_visible("The beam is pinned until you weigh.")
-  tab.click("Take off my")
+  tab.press_in(strip("my"), "down")
   expect drawn_tilt(tab) == "left" and tab.is_disabled("Weigh")
   expect tab.is_visible("4 weighings left") and tab.count(css(".token.spent")) == 1
 }
@@ -60,4 +62,31 @@ test "the weighings run out, and a reload doesn't bring them back" {
   load_pans(tab, "father", "never")
   expect tab.is_visible("0 weighings left") and tab.is_disabled("Weigh")
   expect drawn_tilt(tab) == "pinned"
+}
+
+test "a word can be dragged to a pan, across to the other, and back to the counter" {
+  set_time_limit(120s)
+  tab = begin_morning_one()
+  wait(3s)
+  tab.drag(strip("never"), css(".pan-right"))
+  wait(1s)
+  expect spelled(tab, ".pan-right .glass") == ["NEVER"]
+  tab.drag("Take off never", css(".pan-left"))
+  wait(1s)
+  expect spelled(tab, ".pan-left .glass") == ["NEVER"]
+  tab.drag("Take off never", css(".how"))
+  expect tab.count(css(".pan .glass, .held")) == 0
+}
+
+test "a drag that's called off, or ends where it began, moves nothing" {
+  set_time_limit(120s)
+  tab = begin_morning_one()
+  wait(3s)
+  tab.point_at(strip("never"), 10.0, 10.0)
+  tab.pointer_down()
+  tab.point_at(css(".pan-right"), 100.0, 100.0)
+  expect spelled(tab, ".held") == ["NEVER"]
+  if each(true, false) { tab.press("escape") } else { tab.point_at(strip("never"), 10.0, 10.0) }
+  tab.pointer_up()
+  expect tab.count(css(".pan .glass, .held")) == 0
 }

@@ -1,6 +1,9 @@
 // A word as a strip of colored glass, with a cell for each letter.
 import ./words { Letter }
 
+// A press on a strip, which may turn into a drag.
+pub data Grip { position: Int, handle: EventHandle }
+
 const hues = [80, 200, 15, 155, 300, 50, 250, 340, 125]
 
 // A strip keeps the color of its position in the plea, wherever it's drawn.

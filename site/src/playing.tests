@@ -17,9 +17,11 @@ pub fn spelled(tab: BrowserTab, selector: Str) -> List<Text> {
 // The strip on the counter, for a word that was said once.
 pub fn strip(word: Str) -> Text { css(".strip:has([aria-label={word}])") }
 
+// This uses the keys, since a click may begin a drag, which moves a test to the slower Chromium.
 pub fn load_pans(tab: BrowserTab, left: Str, right: Str) {
   if not tab.is_disabled("Clear the pans") { tab.click("Clear the pans") }
-  for word in "{left} {right} {right}".words() { tab.click(strip(word)) }
+  for word in left.words() { tab.press_in(strip(word), "left") }
+  for word in right.words() { tab.press_in(strip(word), "right") }
 }
 
 pub fn weigh(tab: BrowserTab, left: Str, right: Str) {

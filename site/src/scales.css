@@ -50,7 +50,7 @@ svg { display: block; width: 100%; overflow: visible }
   font-size: min(var(--size) * 1cqw, 1.1rem);
 }
 
-.heap button { display: flex; font: inherit; animation: drop 0.25s ease-in }
+.heap button { display: flex; font: inherit; user-select: none; animation: drop 0.25s ease-in }
 
 .tally {
   position: absolute;

@@ -1,10 +1,17 @@
 // The drawing of the balance.
 import ./balance { Load, Place, Tilt, positions_on }
-import ./glass { Glass }
+import ./glass { Glass, Grip }
 import ./words { Letter }
 
 // While `reading` is none, the beam is drawn pinned, so that nobody takes it for a level one.
-pub view Scales(words: [Text], load: Load, reading: Tilt?, cleared: [Letter], on.take_off: Int) {
+pub view Scales(
+  words: [Text],
+  load: Load,
+  reading: Tilt?,
+  cleared: [Letter],
+  on.take_off: Int,
+  on.grip: Grip,
+) {
   <div class="scales" data-tilt={reading?.name else "pinned"}>
     <Stand/>
     <div class="beam">
@@ -16,6 +23,7 @@ pub view Scales(words: [Text], load: Load, reading: Tilt?, cleared: [Letter], on
           positions={positions_on(load, side)}
           cleared={cleared}
           on.take_off={on.take_off(value)}
+          on.grip={on.grip(value)}
         />
       }
     </div>
@@ -68,7 +76,14 @@ fn letter_size(words: [Text], positions: [Int]) -> F64 {
   min(23.0 / F64(longest), 12.0 / F64(total).sqrt())
 }
 
-view Pan(side: Place, words: [Text], positions: [Int], cleared: [Letter], on.take_off: Int) {
+view Pan(
+  side: Place,
+  words: [Text],
+  positions: [Int],
+  cleared: [Letter],
+  on.take_off: Int,
+  on.grip: Grip,
+) {
   live letter_count = positions.sum(at => words[at].size)
 
   <div class="pan pan-{side.name}" role="group" aria-label="The {side.name} pan" tabindex="-1">
@@ -84,6 +99,7 @@ view Pan(side: Place, words: [Text], positions: [Int], cleared: [Letter], on.tak
         <button
           class="plain"
           aria-label="Take off {words[at].lower_ascii()}"
+          on.pointerdown={on.grip(Grip { position: at, handle: event.handle })}
           on.click={on.take_off(at)}
         >
           <Glass word={words[at]} position={at} cleared={cleared}/>

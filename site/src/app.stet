@@ -1,6 +1,7 @@
 import widgets/dialog
 import ./finale { Finale }
 import ./game
+import ./help { Help }
 import ./outcome { Outcome }
 import ./round { Round }
 import ./stall { Stall }
@@ -34,13 +35,17 @@ view Screen(round: Round) {
 }
 
 view TopBar(round: Round) {
+  var shows_help = false
+
   <header class="top-bar">
     <p>
       <span class="name">"Weigh the Baker’s Words"</span>
       <span class="muted">"Morning no. {round.seed}"</span>
     </p>
+    <button class="ghost small" on.click={@shows_help = true}>"Rules"</button>
     <button class="ghost small" on.click={await start_over()}>"Start over"</button>
   </header>
+  if @shows_help { <Help on.close={@shows_help = false}/> }
 }
 
 fn start_over() {

@@ -1,5 +1,5 @@
 import test_tabs { css, open_tab }
-import ./playing { begin_morning_one, spelled }
+import ./playing { begin_morning_one, load_pans, spelled }
 
 with test_tabs
 
@@ -35,4 +35,14 @@ test "starting over asks first" {
   tab.click("Start over")
   tab.click("Leave it")
   expect tab.is_visible("Begin the round")
+}
+
+test "reading the rules leaves the pans as they were" {
+  tab = begin_morning_one()
+  load_pans(tab, "father", "never")
+  tab.click("Rules")
+  expect tab.has_text(css("dialog"), "it must be F, A, T or H.")
+  tab.click("Back to the market")
+  expect spelled(tab, ".pan .glass") == ["FATHER", "NEVER"]
+  expect spelled(tab, ".forecast dd")[1] == "AFHT"
 }

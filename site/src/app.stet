@@ -1,3 +1,4 @@
+import icons { Icon }
 import widgets/dialog
 import ./finale { Finale }
 import ./game
@@ -42,6 +43,13 @@ view TopBar(round: Round) {
       <span class="name">"Weigh the Baker’s Words"</span>
       <span class="muted">"Morning no. {round.seed}"</span>
     </p>
+    <button
+      class="ghost small"
+      aria-label={if game.has_sound { "Mute" } else { "Unmute" }}
+      on.click={game.toggle_sound()}
+    >
+      <Icon name={if game.has_sound { icons.volume_2 } else { icons.volume_x }}/>
+    </button>
     <button class="ghost small" on.click={@shows_help = true}>"Rules"</button>
     <button class="ghost small" on.click={await start_over()}>"Start over"</button>
   </header>

@@ -46,3 +46,10 @@ test "reading the rules leaves the pans as they were" {
   expect spelled(tab, ".pan .glass") == ["FATHER", "NEVER"]
   expect spelled(tab, ".forecast dd")[1] == "AFHT"
 }
+
+test "the page remembers that it's muted" {
+  tab = begin_morning_one()
+  tab.click("Mute")
+  tab.reload()
+  expect tab.is_visible("Unmute")
+}

@@ -9,6 +9,7 @@ import ./glass { Glass }
 import ./inquiry { Inquiry }
 import ./phrases { beam_report }
 import ./scales { Scales }
+import ./sound
 import ./words { Letter }
 
 pub view Bench(inquiry: Inquiry, cleared: [Letter], edit load: Load) {
@@ -31,7 +32,10 @@ pub view Bench(inquiry: Inquiry, cleared: [Letter], edit load: Load) {
     @held = none
   }
 
-  fn put(move: Move) { @load[move.position] = move.to }
+  fn put(move: Move) {
+    @load[move.position] = move.to
+    sound.clink(@words[move.position])
+  }
 
   fn put_down() {
     position = @held.take() else return
@@ -40,6 +44,7 @@ pub view Bench(inquiry: Inquiry, cleared: [Letter], edit load: Load) {
 
   fn weigh() {
     game.weigh(@load)
+    if game.round?.inquiry()?.reading(@load) is some(seen) { sound.swing(seen) }
 
     // The button that was pressed is now disabled, and would lose the focus.
     Window.focus("clear-pans")

@@ -8,12 +8,15 @@ import ./words { Letter }
 // A morning's number is the seed of its round.
 pub type Morning = Int where 1 <= it <= 99_999, "Choose a number from 1 to 99999."
 
-data Saved is Json { round: Round? = none, has_apprentice: Bool = true }
+data Saved is Json { round: Round? = none, has_apprentice: Bool = true, has_sound: Bool = true }
 
 live saved = storage.slot("bakers-words", Saved {})
 
 pub live round = @saved.value.round
 pub live has_apprentice = @saved.value.has_apprentice
+pub live has_sound = @saved.value.has_sound
+
+pub fn toggle_sound() { @saved.change(it => it.has_sound = not it.has_sound) }
 
 pub fn set_apprentice(is_helping: Bool) { @saved.change(it => it.has_apprentice = is_helping) }
 

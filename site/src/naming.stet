@@ -2,6 +2,7 @@
 import widgets/dialog { Dialog }
 import ./game
 import ./inquiry { Inquiry }
+import ./sound
 import ./words { Letter, letters_in }
 
 pub view Naming(inquiry: Inquiry, cleared: [Letter]) {
@@ -26,6 +27,12 @@ pub view Naming(inquiry: Inquiry, cleared: [Letter]) {
   }
 }
 
+fn accuse(letter: Letter) {
+  game.name(letter)
+  round = game.round else return
+  if round.has_caught_here() { sound.kindle(round.caught().size) }
+}
+
 view Choice(letters: [Letter], cleared: [Letter], first_choice: Letter?, on.close) {
   var chosen = first_choice
 
@@ -48,7 +55,7 @@ view Choice(letters: [Letter], cleared: [Letter], first_choice: Letter?, on.clos
       <div class="row">
         <button on.click={on.close()}>"Not yet"</button>
         if @chosen is some(letter) {
-          <button class="primary end" on.click={game.name(letter)}>"Name {Char(letter)}"</button>
+          <button class="primary end" on.click={accuse(letter)}>"Name {Char(letter)}"</button>
         }
       </div>
     </div>

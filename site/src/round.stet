@@ -45,7 +45,7 @@ pub fn Round.finding(self) -> Finding? {
   (try @inquiry()).name(letter)
 }
 
-fn Round.has_caught_here(self) -> Bool {
+pub fn Round.has_caught_here(self) -> Bool {
   claim result == (@finding() is some(found) and found.named == found.truth.letter)
 
   @finding() is some(finding) and finding.verdict != :mistaken

@@ -47,9 +47,10 @@ test "reading the rules leaves the pans as they were" {
   expect spelled(tab, ".forecast dd")[1] == "AFHT"
 }
 
-test "the page remembers that it's muted" {
+test "the page remembers whether it's muted" {
   tab = begin_morning_one()
-  tab.click("Mute")
   tab.reload()
-  expect tab.is_visible("Unmute")
+  tab.click("Unmute")
+  tab.reload()
+  expect tab.is_visible("Mute")
 }

@@ -45,6 +45,7 @@ test "an inspector who walks alone gets no help, until he calls Salim" {
   tab.click("Bring Salim, your apprentice, to keep track of the letters")
   tab.type("Morning no.", "1")
   tab.click("Begin the round")
+  tab.click("Mute")
   weigh(tab, "they", "come")
   expect standing(tab).size == 19 and tab.count(css(".forecast, .advice, .cleared")) == 0
   tab.click("Salim, your apprentice, helps")
@@ -52,7 +53,7 @@ test "an inspector who walks alone gets no help, until he calls Salim" {
 }
 
 test "following Salim proves all seven letters" {
-  set_time_limit(120s)
+  set_time_limit(300s)
   tab = open_tab("/")
   tab.click("Begin the round")
   for _ in 0..7 {

@@ -6,6 +6,9 @@ pub fn begin_morning_one() -> BrowserTab {
   tab = open_tab("/")
   tab.type("Morning no.", "1")
   tab.click("Begin the round")
+
+  // Sound would move every test to Chromium. The test of a whole round with Salim leaves it on.
+  tab.click("Mute")
   tab
 }
 

@@ -8,6 +8,9 @@
   --font-size: 1.0625rem;
   --radius: 6px;
 
+  /* Everything is sized in rems, so the whole scene grows to fill a large screen. */
+  font-size: clamp(100%, min(1.25vw, 2vh), 160%);
+
   --night: #12142b;
   --lead: #1a1420;
   --brass: #e6b455;

@@ -23,6 +23,13 @@ view Page() {
 
 view Screen(round: Round) {
   live inquiry = round.inquiry()
+  live is_named = round.visit.named is not none
+
+  task start_at_top {
+    restart on @is_named
+
+    Window.scroll("html", 0, 0)
+  }
 
   if round.baker() is some(baker) and @inquiry is some(inquiry) {
     if round.finding() is some(finding) {

@@ -1,5 +1,5 @@
-import test_tabs { css, open_tab }
-import ./playing { begin_morning_one, load_pans, spelled }
+import test_tabs { css, open_tab, wait }
+import ./playing { begin_morning_one, load_pans, name, spelled }
 
 with test_tabs
 
@@ -53,4 +53,17 @@ test "the page remembers whether it's muted" {
   tab.click("Unmute")
   tab.reload()
   expect tab.is_visible("Mute")
+}
+
+test "on a phone, nothing overflows, and what has just changed is in view" {
+  set_time_limit(120s)
+  tab = begin_morning_one()
+  tab.resize(360, 640)
+  tab.click("Let Salim load the pans")
+  expect tab.bounding_box(css(".scales")).y > -1.0
+  expect not tab.overflows_horizontally(css(".stall"))
+  name(tab, "C")
+  wait(1s)
+  expect tab.bounding_box(css(".window")).y >= 0.0
+  expect not tab.overflows_horizontally(css(".spread"))
 }

@@ -12,7 +12,10 @@ pub view Apprentice(inquiry: Inquiry, edit load: Load) {
 
   fn load_pans() {
     match sure_load(inquiry.plea.words, inquiry.suspects, inquiry.weighings_left()) {
-      some(sure) => @load = sure
+      some(sure) => {
+        @load = sure
+        Window.scroll_into_view("scales")
+      }
       none => @is_stumped = true
     }
   }

@@ -21,6 +21,11 @@
 
 .token.spent { background: none; opacity: 0.5 }
 
+/* On a short laptop screen, a smaller balance keeps the buttons in view. */
+@media (min-width: 52rem) and (max-height: 47rem) {
+  .bench :global(.scales) { max-width: 30rem; margin: auto }
+}
+
 @media (max-width: 36rem) {
   .standing { flex-basis: 100% }
   .controls button { flex: 1 }

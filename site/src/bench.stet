@@ -48,6 +48,7 @@ pub view Bench(inquiry: Inquiry, cleared: [Letter], edit load: Load) {
 
     // The button that was pressed is now disabled, and would lose the focus.
     Window.focus("clear-pans")
+    Window.scroll_into_view("scales")
   }
 
   <section

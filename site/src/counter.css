@@ -10,7 +10,7 @@
     repeating-linear-gradient(#0000 0 2.6rem, #0002 2.6rem calc(2.6rem + 1px)),
     linear-gradient(#4a2c1c, #2e1a14);
   box-shadow: 0 0.8rem 1.6rem #0006;
-  font-size: 0.98rem;
+  font-size: 0.94rem;
 }
 
 .counter.sparse { padding-top: 1.2rem; font-size: 1.25rem }
@@ -47,3 +47,7 @@
 }
 
 .how { width: 100%; color: #d8bf9f; font-size: 0.88rem; text-align: center }
+
+@media (max-width: 36rem) {
+  .counter { font-size: 0.88rem }
+}

@@ -12,7 +12,7 @@ pub view Scales(
   on.take_off: Int,
   on.grip: Grip,
 ) {
-  <div class="scales" data-tilt={reading?.name else "pinned"}>
+  <div id="scales" class="scales" data-tilt={reading?.name else "pinned"}>
     <Stand/>
     <div class="beam">
       <Beam/>

@@ -28,7 +28,6 @@ pub view Stall(round: Round, baker: Baker, inquiry: Inquiry) {
     <aside class="progress">
       <CityWindow caught={round.caught()}/>
       <p class="eyebrow">"Stall {Int(baker) + 1} of {Baker.all.size}"</p>
-      <p class="arrival">{baker.story().arrival}</p>
     </aside>
   </main>
 }
@@ -41,5 +40,6 @@ view Greeting(baker: Baker) {
       <p class="eyebrow">{baker.story().trade}</p>
     </div>
     <p class="plea">"“{speech(baker)}”"</p>
+    <p class="arrival">{baker.story().arrival}</p>
   </header>
 }

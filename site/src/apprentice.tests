@@ -70,3 +70,10 @@ test "following Salim proves all seven letters" {
 
   expect tab.has_text(css(".summary"), "7 of 7 proved")
 }
+
+test "Salim answers in his hardest spot, which is after a wasted weighing at Farrukh's" {
+  tab = walk_past(4)
+  weigh(tab, "stranger", "a")
+  tab.click("Let Salim load the pans")
+  expect not tab.is_disabled("Weigh")
+}

@@ -8,6 +8,9 @@ import ./words { Flaw, weight }
 // eight words, and those with one or two words to a pan for the longest plea.
 const max_handfuls = 280
 
+// After a wasted weighing, following up every load could freeze the page for a minute.
+const max_tries = 8
+
 // Whether some way of weighing finds the letter in time, whatever the beam does.
 pub spec fn is_solvable(words: [Text], suspects: [Flaw], weighings: Int) -> Bool {
   if is_settled(suspects) { return true }
@@ -83,10 +86,18 @@ fn worst_case(suspects: [Flaw], left: Handful, right: Handful) -> Int {
   max(counts[0], max(counts[1], counts[2]))
 }
 
-data Split { load: Load, worst_case: Int, word_count: Int }
+// The most suspects that could be left. It's the better guide where a letter may be false either
+// way.
+fn largest_group(left: Handful, right: Handful) -> Int {
+  var counts = [0; 3]
+  for i, left_weight in left.weights { counts[Int(compare(left_weight, right.weights[i]))] += 1 }
+  max(counts[0], max(counts[1], counts[2]))
+}
 
-// Returns one load for each way of splitting the suspects that might do. Those with the fewest
-// words come first, since they're the easiest to follow, and among them the most even.
+data Split { load: Load, largest_group: Int, word_count: Int }
+
+// Returns loads for the few most even ways to split the suspects, each with as few words as will
+// do.
 fn promising_loads(words: [Text], suspects: [Flaw], weighings: Int) -> List<Load> {
   // A weighing has three outcomes, which limits how many letters the later ones can tell apart.
   // It also has to clear a letter, whatever the beam does.
@@ -100,11 +111,17 @@ fn promising_loads(words: [Text], suspects: [Flaw], weighings: Int) -> List<Load
       key = outcomes_key(left, right)
       word_count = left.positions.size + right.positions.size
       if splits.get(key) is some(known) and known.word_count <= word_count { continue }
-      splits[key] = Split { load: load_of(words, left, right), worst_case: worst, word_count }
+      splits[key] = Split {
+        load: load_of(words, left, right),
+        largest_group: largest_group(left, right),
+        word_count,
+      }
     }
   }
 
-  splits.values().sorted_by(split => (split.word_count, split.worst_case)).map(split => split.load)
+  var best = splits.values().sorted_by(split => (split.largest_group, split.word_count))
+  best.truncate(max_tries)
+  best.map(split => split.load)
 }
 
 // Packs the tilt under each suspect into the digits of a number, in base three.

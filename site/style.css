@@ -38,7 +38,14 @@ h1, h2, h3 { font-weight: 400 }
 button:not(.plain, .small), input[inputmode] { min-height: 2.6rem }
 button:not(.plain, .ghost, .primary, .danger) { border: 1px solid #e6b45570; background: #ffffff0d }
 button:not(.plain, .primary, .danger, :disabled):hover { background: #ffffff1f }
-button.primary { padding-inline: 1.3rem; background: var(--brass); color: var(--lead); font-weight: 700 }
+
+button.primary {
+  padding-inline: 1.3rem;
+  background: var(--brass);
+  color: var(--lead);
+  font-weight: 700;
+}
+
 button.primary:hover { background: #f5cb78 }
 
 dialog { border: 1px solid var(--rule); background: #201c38; color: var(--paper) }

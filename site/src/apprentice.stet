@@ -45,16 +45,19 @@ pub view Apprentice(inquiry: Inquiry, edit load: Load) {
   </section>
 }
 
-// Shows which suspects each tilt would leave, before a weighing is spent.
+// Shows which suspects each tilt would leave, before a weighing is spent, and afterward
+// marks the one that came true.
 pub view Forecast(inquiry: Inquiry, load: Load) {
   live can_weigh = inquiry.refusal(load) is none
+  live reading = inquiry.reading(load)
 
-  <dl class="forecast" class.idle={not @can_weigh}>
+  <dl class="forecast">
     for seen in Tilt.all {
-      <div>
+      is_shown = @can_weigh or @reading == seen
+      <div class.idle={not is_shown} class.came-true={@reading == seen}>
         <dt>{forecast_heading(seen)}</dt>
         <dd>
-          if @can_weigh {
+          if is_shown {
             <Suspects
               flaws={explaining(inquiry.plea.words, inquiry.suspects, load, seen)}
               shows_faults={inquiry.plea.faults.size > 1}

@@ -12,7 +12,7 @@ test "Salim foretells each tilt, and then crosses out what the beam has cleared"
   expect tab.texts(css(".forecast dt"))
     == ["If the left sinks, suspect", "If it stays level, suspect", "If the right sinks, suspect"]
   tab.click("Weigh")
-  expect standing(tab) == "IS"
+  expect standing(tab) == "IS" and spelled(tab, ".came-true dd") == ["IS"]
   expect tab.is_visible(
     "“2 letters could still be false. The last weighing must send each a different way.”"
   )

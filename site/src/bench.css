@@ -5,7 +5,15 @@
 .report.is-read { color: var(--brass); font-weight: 700 }
 .tokens { display: flex; gap: 0.3rem; align-items: center; font-size: 0.95rem }
 
-.held { position: fixed; z-index: 1; translate: -50% -80%; rotate: -4deg; font-size: 1.25rem; pointer-events: none }
+.held {
+  position: fixed;
+  z-index: 1;
+  translate: -50% -80%;
+  rotate: -4deg;
+  font-size: 1.25rem;
+  pointer-events: none;
+}
+
 .bench:has(.held) :global(.pan svg) { filter: drop-shadow(0 0 0.6rem var(--brass)) }
 
 /* Otherwise a drag that ends on its own strip would also count as a tap. */

@@ -5,4 +5,9 @@
   align-items: center;
 }
 
-.ruling { padding-left: 1.1rem; border-left: 2px solid var(--brass); color: #ecd3a0; font-style: italic }
+.ruling {
+  padding-left: 1.1rem;
+  border-left: 2px solid var(--brass);
+  color: #ecd3a0;
+  font-style: italic;
+}

@@ -4,7 +4,13 @@
 
 svg { display: block; width: 100%; overflow: visible }
 
-.pin { position: absolute; inset: 0; pointer-events: none; transition: translate 0.3s, opacity 0.3s }
+.pin {
+  position: absolute;
+  inset: 0;
+  pointer-events: none;
+  transition: translate 0.3s, opacity 0.3s;
+}
+
 .scales:not([data-tilt="pinned"]) .pin { translate: 6cqw; opacity: 0 }
 
 /* Each pan hangs inside the beam, and turns back as far as the beam turns, so it stays upright. */
@@ -38,7 +44,13 @@ svg { display: block; width: 100%; overflow: visible }
   78% { transform: rotate(calc(var(--sway) * 0.3)) }
 }
 
-.chains { fill: none; stroke: #c9973f; stroke-width: 2.4; stroke-dasharray: 4 4; stroke-linecap: round }
+.chains {
+  fill: none;
+  stroke: #c9973f;
+  stroke-width: 2.4;
+  stroke-dasharray: 4 4;
+  stroke-linecap: round;
+}
 
 .heap {
   position: absolute;

@@ -12,7 +12,15 @@
 }
 
 .notes { grid-area: notes; display: flex; flex-direction: column; gap: 0.9rem; min-width: 0 }
-.progress { grid-area: progress; display: grid; gap: 0.9rem; align-content: start; text-align: center }
+
+.progress {
+  grid-area: progress;
+  display: grid;
+  gap: 0.9rem;
+  align-content: start;
+  text-align: center;
+}
+
 .arrival { color: var(--faded); font-size: 0.98rem; line-height: 1.3 }
 
 .greeting {

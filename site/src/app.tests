@@ -1,5 +1,5 @@
 import test_tabs { css, open_tab, wait }
-import ./playing { begin_morning_one, load_pans, name, spelled }
+import ./playing { begin_morning_one, load_pans, name, spelled, weigh }
 
 with test_tabs
 
@@ -66,4 +66,36 @@ test "on a phone, nothing overflows, and what has just changed is in view" {
   wait(1s)
   expect tab.bounding_box(css(".window")).y >= 0.0
   expect not tab.overflows_horizontally(css(".spread"))
+}
+
+test "two tabs share one round, and one allowance of weighings" {
+  first = begin_morning_one()
+  second = open_tab("/")
+  load_pans(second, "shine", "night")
+  weigh(first, "father", "never")
+  second.click("Weigh")
+  expect first.is_visible("3 weighings left") and second.is_visible("3 weighings left")
+  second.click("Name the false letter")
+  name(first, "C")
+  first.click("Walk on")
+  expect second.is_visible("Maryam") and second.count(css("dialog, .pan .glass")) == 0
+}
+
+test "a damaged save leads to the first screen" {
+  tab = begin_morning_one()
+  tab.store(:local, "bakers-words", each("crumbs", `{"round":{"seed":1,"visit":{"named":7}}}`))
+  tab.reload()
+  expect tab.is_visible("Begin the round")
+}
+
+test "a saved load of words that weren't said is never weighed" {
+  tab = begin_morning_one()
+  tab.store(:local, "bakers-words", `{"round":{"seed":2,"visit":{"loads":[["left","right"]]}}}`)
+  tab.reload()
+  expect tab.is_visible("Morning no. 2") and tab.is_visible("Nothing weighed yet.")
+}
+
+test "pressing things at random breaks nothing" {
+  set_time_limit(300s)
+  begin_morning_one().run_random_steps(80)
 }

@@ -2,6 +2,7 @@
 import ./bakers { Baker }
 import ./city_window { CityWindow }
 import ./game
+import ./onward { Onward }
 import ./portrait { Portrait }
 import ./round { Catch, Round }
 
@@ -26,7 +27,7 @@ pub view Finale(round: Round) {
         }
       </ol>
       <p class="summary">{summary(round.catches)}</p>
-      <div><button class="primary" on.click={game.abandon()}>"Walk another morning"</button></div>
+      <Onward on.press={game.abandon()}>"Walk another morning"</Onward>
     </div>
   </main>
 }

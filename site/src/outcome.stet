@@ -3,6 +3,7 @@ import ./bakers { Baker }
 import ./city_window { CityWindow }
 import ./game
 import ./inquiry { Finding }
+import ./onward { Onward }
 import ./portrait { Portrait }
 import ./round { Round }
 
@@ -39,11 +40,9 @@ view Confession(baker: Baker, finding: Finding) {
   />
   <p>{baker.story().reason}</p>
   <p class="ruling">{baker.story().ruling}</p>
-  <div>
-    <button class="primary" on.click={game.move_on()}>
-      if Baker.all.last() == baker { "Close the ledger" } else { "Walk on" }
-    </button>
-  </div>
+  <Onward on.press={game.move_on()}>
+    if Baker.all.last() == baker { "Close the ledger" } else { "Walk on" }
+  </Onward>
 }
 
 view Apology(baker: Baker, finding: Finding) {
@@ -56,5 +55,5 @@ view Apology(baker: Baker, finding: Finding) {
     "You beg pardon, sweep the counter, and ask to hear it all once more. "
     "The words will fall the same, but a different letter will be false."
   </p>
-  <div><button class="primary" on.click={game.move_on()}>"Hear the plea again"</button></div>
+  <Onward on.press={game.move_on()}>"Hear the plea again"</Onward>
 }

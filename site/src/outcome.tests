@@ -1,4 +1,4 @@
-import test_tabs { css }
+import test_tabs { css, wait }
 import ./playing { begin_morning_one, drawn_tilt, name, walk_past, weigh }
 import ./round { false_letter }
 
@@ -66,4 +66,13 @@ test "an apology is still counted at the end" {
   name(tab, "{Char(false_letter(1, :umm_khalil, 1).letter)}")
   tab.click("Close the ledger")
   expect tab.is_visible("0 of 7 proved by the balance, with 0 weighings and 1 apology.")
+}
+
+test "a double click goes on by one screen" {
+  set_time_limit(120s)
+  tab = begin_morning_one()
+  name(tab, "C")
+  tab.double_click("Walk on")
+  wait(1s)
+  expect tab.is_visible("Stall 2 of 7") and tab.is_visible("4 weighings left")
 }

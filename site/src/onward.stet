@@ -1,0 +1,9 @@
+// The button that leaves a story behind. It ignores the second half of a double click, which began
+// on the screen before and would skip this one unread.
+pub view Onward(children: view(), on.press) {
+  <div>
+    <button class="primary" on.click={if event.click_count < 2 { on.press() }}>
+      children()
+    </button>
+  </div>
+}

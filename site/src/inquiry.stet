@@ -36,7 +36,7 @@ pub fn letters_of(suspects: [Flaw]) -> List<Letter> {
   letters
 }
 
-// `truth` is private, so neither a view nor the apprentice can look at it.
+// `truth` is private, and is only given out in the answer to naming a letter.
 pub type Inquiry {
   pub readonly plea: Plea,
   pub readonly weighings: List<Weighing>,
@@ -48,9 +48,13 @@ pub type Inquiry {
   // The false letter is never cleared.
   claim @suspects.has(@truth)
   claim @weighings.size <= @plea.allowed_weighings
+  // Every weighing is of the baker's own words.
+  claim every weighing in @weighings { weighing.load.size == @plea.words.size }
 
 pub fn Inquiry.new(plea: Plea, truth: Flaw) -> Inquiry {
   require plea.suspects().has(truth)
+  claim result.plea == plea and result.truth == truth
+  claim result.weighings.is_empty() and result.suspects == plea.suspects()
 
   Inquiry { plea, weighings: [], suspects: plea.suspects(), truth }
 }

@@ -90,3 +90,11 @@ test "a drag that's called off, or ends where it began, moves nothing" {
   tab.pointer_up()
   expect tab.count(css(".pan .glass, .held")) == 0
 }
+
+test "a finger's two taps reach the right pan" {
+  set_time_limit(120s)
+  tab = begin_morning_one()
+  wait(3s)
+  for _ in 0..2 { tab.tap(strip("never")) }
+  expect spelled(tab, ".pan-right .glass") == ["NEVER"]
+}

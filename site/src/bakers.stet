@@ -17,6 +17,9 @@ pub table Baker | called: Str  | allowed_weighings: Size | fault: Fault | is_fau
   umm_khalil    | "Umm Khalil" | 3                       | :heavy       | false
 }
 
+// Only the last baker's letter is heavy.
+claim every baker: Baker { (baker.fault == :heavy) == (Baker.all.last() == baker) }
+
 pub table speech(baker: Baker) -> Str {
   :yusuf      => "My father left me these weights, and I have never had a complaint. I polish them every night. Come, see how they shine."
   :maryam     => "The river took the mill last spring. Flour costs double now, but my price has not moved."
@@ -28,6 +31,17 @@ pub table speech(baker: Baker) -> Str {
 }
 
 pub fn Baker.plea(self) -> Plea {
+  // A stall allows two to five weighings.
+  claim 2 <= result.allowed_weighings <= 5
+  claim result.allowed_weighings == @allowed_weighings
+  claim result.words == words_of(speech(self))
+
+  // The inspector is never misled about which way the letter is false.
+  claim result.faults.has(@fault)
+
+  // He isn't told which way at the last stall, nor at Farrukh's, so that hers doesn't stand out.
+  claim result.faults == if self is :farrukh | :umm_khalil { [:hollow, :heavy] } else { [:hollow] }
+
   faults: List<Fault> = if @is_fault_known { [@fault] } else { [:hollow, :heavy] }
   Plea { words: words_of(speech(self)), faults, allowed_weighings: @allowed_weighings }
 }

@@ -1,5 +1,5 @@
 import test_tabs { css }
-import ./playing { begin_morning_one, spelled, walk_past, weigh }
+import ./playing { begin_morning_one, name, spelled, walk_past, weigh }
 
 with test_tabs
 
@@ -40,4 +40,13 @@ test "the slate says when a letter may be heavy" {
 
 test "the slate says when a letter is known to be hollow" {
   expect begin_morning_one().is_visible("One of these letters is hollow and weighs nothing.")
+}
+
+test "each stall shows its own allowance of weighings" {
+  tab = begin_morning_one()
+  for (letter, allowed) in [("C", 5), ("E", 4), ("E", 3), ("H", 3), ("R", 4), ("I", 2), ("N", 3)] {
+    expect tab.is_visible("{allowed} weighings left") and tab.count(css(".token")) == allowed
+    name(tab, letter)
+    tab.click(css(".tale .primary"))
+  }
 }

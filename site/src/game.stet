@@ -20,8 +20,19 @@ pub fn toggle_sound() { @saved.change(it => it.has_sound = not it.has_sound) }
 
 pub fn set_apprentice(is_helping: Bool) { @saved.change(it => it.has_apprentice = is_helping) }
 
+fn seed_for(morning: Morning?) -> Morning {
+  claim if morning is some(chosen) { result == chosen }
+
+  // A blank morning is drawn from all of them.
+  claim if morning is none {
+    any Random.below(count) returned drawn { count == 99_999 and result == drawn + 1 }
+  }
+
+  morning else (1 + Random.below(99_999))
+}
+
 pub fn begin(morning: Morning?) {
-  seed: Int = morning else (1 + Random.below(99_999))
+  seed = seed_for(morning)
   @saved.change(it => it.round = Round { seed })
 }
 

@@ -16,6 +16,8 @@ pub fn empty_load(words: [Text]) -> Load { List.filled(words.size, Place.counter
 
 // Returns the positions of the words that are in one place.
 pub fn positions_on(load: [Place], place: Place) -> List<Int> {
+  claim result == range_list(0, load.size).filter(at => load[at] == place)
+
   var found = List<Int>()
   for at, other in load {
     if other == place { found.push(at) }

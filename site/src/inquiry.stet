@@ -1,6 +1,6 @@
 // One stall's puzzle: a plea, its hidden false letter, and the weighings made so far.
 import ./balance { Load, Place, Tilt, explaining, tilt }
-import ./words { Fault, Flaw, Letter, letters_in }
+import ./words { Fault, Flaw, Letter, is_said, letters_in }
 
 // All that the inspector knows on arriving. `faults` are the ways in which the letter may be false.
 pub data Plea { words: List<Text>, faults: List<Fault>, allowed_weighings: Size }
@@ -14,6 +14,10 @@ pub type Verdict = certain | lucky | mistaken
 
 // Every flaw that the inspector has to allow for before the first weighing.
 pub fn Plea.suspects(self) -> List<Flaw> {
+  claim every flaw: Flaw {
+    result.has(flaw) == (is_said(@words, flaw.letter) and @faults.has(flaw.fault))
+  }
+
   letters_in(@words).flat_map(letter => @faults.map(fault => Flaw { letter, fault }))
 }
 
@@ -28,6 +32,12 @@ pub fn is_settled(suspects: [Flaw]) -> Bool {
 
 // Returns each of the suspects' letters once.
 pub fn letters_of(suspects: [Flaw]) -> List<Letter> {
+  claim every letter: Letter {
+    result.has(letter) == any flaw in suspects { flaw.letter == letter }
+  }
+
+  claim result.all_distinct(letter => letter)
+
   var letters = List<Letter>()
   for flaw in suspects {
     if not letters.has(flaw.letter) { letters.push(flaw.letter) }
@@ -63,6 +73,11 @@ pub fn Inquiry.weighings_left(self) -> Size { @plea.allowed_weighings - @weighin
 
 // The letters that the weighings have shown to be true.
 pub fn Inquiry.cleared(self) -> List<Letter> {
+  claim every letter: Letter {
+    result.has(letter)
+      == (is_said(@plea.words, letter) and every flaw in @suspects { flaw.letter != letter })
+  }
+
   claim not result.has(@truth.letter)
 
   letters_in(@plea.words).filter(letter => not @suspects.any(flaw => flaw.letter == letter))
@@ -71,6 +86,7 @@ pub fn Inquiry.cleared(self) -> List<Letter> {
 // What the beam did under this load, if it has been weighed.
 pub fn Inquiry.reading(self, load: [Place]) -> Tilt? {
   claim if result is some(seen) { seen == tilt(@plea.words, load, @truth) }
+  claim (result is none) == every weighing in @weighings { weighing.load != load }
 
   for weighing in @weighings {
     if weighing.load == load { return weighing.tilt }

@@ -14,6 +14,7 @@ test "each weighing narrows the suspects, until the answer is certain" {
   inquiry.weigh(sit_against_eat)
   expect inquiry.reading(sit_against_eat) == :right
   expect letters_of(inquiry.suspects) == spelling("IS")
+  expect inquiry.cleared() == spelling("AEHRT")
   expect inquiry.name('S').verdict == :lucky
   inquiry.weigh(here_against_rest)
   expect inquiry.name('S').verdict == :certain

@@ -24,11 +24,23 @@ pub fn words_of(plea: Str) -> List<Text> {
   words
 }
 
-pub fn spelling(word: Str) -> List<Letter> { word.bytes.filter_map(byte => Letter.of(byte)) }
+pub spec fn is_said(words: [Text], letter: Letter) -> Bool {
+  any word in words { word.bytes.has(letter) }
+}
 
 // Returns each letter that the words use, once, in the alphabet's order.
 pub fn letters_in(words: [Text]) -> List<Letter> {
-  spelling("ABCDEFGHIJKLMNOPQRSTUVWXYZ").filter(letter => words.any(word => word.bytes.has(letter)))
+  claim every letter: Letter { result.has(letter) == is_said(words, letter) }
+  claim result.all_distinct(letter => letter)
+
+  var letters = List<Letter>()
+  for byte in u8('A')..='Z' {
+    invariant letters.all_distinct(letter => letter) and every letter in letters { letter < byte }
+
+    if words.any(word => word.bytes.has(byte)) { letters.push(byte) }
+  }
+
+  letters
 }
 
 // This is the definition that the claims go by.

@@ -1,3 +1,5 @@
+pub fn spelling(word: Str) -> List<Letter> { word.bytes.filter_map(byte => Letter.of(byte)) }
+
 expect words_of("Go home, son. Go!") == ["GO", "HOME", "SON", "GO"]
 expect words_of("no full stop") == ["NO", "FULL", "STOP"]
 expect words_of(" … ").is_empty()

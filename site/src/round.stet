@@ -21,12 +21,29 @@ pub data Visit is Json {
 pub data Round is Json { seed: Int, catches: List<Catch> = [], visit: Visit = Visit {} }
   where catches.size <= Baker.all.size
 
-// A mistake shows the answer, so each new try at a stall takes the next letter of a shuffle.
-pub fn false_letter(seed: Int, baker: Baker, apologies: Size) -> Flaw {
+fn shuffled_letters(seed: Int, baker: Baker) -> List<Letter> {
+  claim is_permutation(result, letters_in(baker.plea().words))
+
   var letters = letters_in(baker.plea().words)
   var rng = random.stream(seed, Int(baker))
   rng.shuffle(edit letters)
+  letters
+}
+
+// A mistake shows the answer, so each new try at a stall takes the next letter of a shuffle.
+pub fn false_letter(seed: Int, baker: Baker, apologies: Size) -> Flaw {
+  claim baker.plea().suspects().has(result)
+  claim result.fault == baker.fault
+
+  letters = shuffled_letters(seed, baker)
   Flaw { letter: letters[apologies % letters.size], fault: baker.fault }
+}
+
+// The answer that a mistake has shown is never the next try's. That every plea has a second letter
+// is only tested.
+pub proof fn a_mistake_changes_the_letter(seed: Int, baker: Baker, before: Size, after: Size) {
+  require after == before + 1 and letters_in(baker.plea().words).size >= 2
+  claim false_letter(seed, baker, after).letter != false_letter(seed, baker, before).letter
 }
 
 // This is none once the round is over.

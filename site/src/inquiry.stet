@@ -1,4 +1,4 @@
-// One stall's puzzle: a plea, its hidden false letter, and the weighings made so far.
+// One stall's puzzle: a plea, the weighings made so far, and the suspects that they leave.
 import ./balance { Load, Place, Tilt, explaining, tilt }
 import ./words { Fault, Flaw, Letter, is_said, letters_in }
 
@@ -46,30 +46,53 @@ pub fn letters_of(suspects: [Flaw]) -> List<Letter> {
   letters
 }
 
-// `truth` is private, and is only given out in the answer to naming a letter.
+// Whether the beam would have done all this, if `flaw` were the false letter.
+pub spec fn explains(flaw: Flaw, words: [Text], weighings: [Weighing]) -> Bool {
+  every weighing in weighings { weighing.tilt == tilt(words, weighing.load, flaw) }
+}
+
+spec fn left_after(plea: Plea, suspects: [Flaw], weighings: [Weighing]) -> [Flaw] {
+  suspects.filter(flaw => explains(flaw, plea.words, weighings))
+}
+
+proof fn one_more_weighing(plea: Plea, suspects: [Flaw], earlier: [Weighing], latest: Weighing) {
+  claim left_after(plea, suspects, earlier + [latest])
+    == left_after(plea, suspects, earlier)
+      .filter(flaw => tilt(plea.words, latest.load, flaw) == latest.tilt)
+
+  if suspects.last() is some(flaw) {
+    one_more_weighing(plea, suspects[..suspects.size - 1], earlier, latest)
+    prove explains(flaw, plea.words, earlier + [latest])
+      == (explains(flaw, plea.words, earlier)
+        and tilt(plea.words, latest.load, flaw) == latest.tilt)
+  }
+}
+
+// All that the inspector knows at a stall. It doesn't hold the false letter, so whoever weighs or
+// names has to bring that, and a view that's handed an inquiry has nothing to find in it.
 pub type Inquiry {
   pub readonly plea: Plea,
   pub readonly weighings: List<Weighing>,
   pub readonly suspects: List<Flaw>,
-  truth: Flaw,
 }
-  // Every entry in the ledger is true.
-  claim every weighing in @weighings { weighing.tilt == tilt(@plea.words, weighing.load, @truth) }
-  // The false letter is never cleared.
-  claim @suspects.has(@truth)
+  // A suspect is cleared exactly when it would have moved the beam another way.
+  claim @suspects == left_after(@plea, @plea.suspects(), @weighings)
   claim @weighings.size <= @plea.allowed_weighings
   // Every weighing is of the baker's own words.
   claim every weighing in @weighings { weighing.load.size == @plea.words.size }
 
-pub fn Inquiry.new(plea: Plea, truth: Flaw) -> Inquiry {
-  require plea.suspects().has(truth)
-  claim result.plea == plea and result.truth == truth
+pub fn Inquiry.new(plea: Plea) -> Inquiry {
+  claim result.plea == plea
   claim result.weighings.is_empty() and result.suspects == plea.suspects()
 
-  Inquiry { plea, weighings: [], suspects: plea.suspects(), truth }
+  Inquiry { plea, weighings: [], suspects: plea.suspects() }
 }
 
-pub fn Inquiry.weighings_left(self) -> Size { @plea.allowed_weighings - @weighings.size }
+pub fn Inquiry.weighings_left(self) -> Size {
+  claim result + @weighings.size == @plea.allowed_weighings
+
+  @plea.allowed_weighings - @weighings.size
+}
 
 // The letters that the weighings have shown to be true.
 pub fn Inquiry.cleared(self) -> List<Letter> {
@@ -78,14 +101,15 @@ pub fn Inquiry.cleared(self) -> List<Letter> {
       == (is_said(@plea.words, letter) and every flaw in @suspects { flaw.letter != letter })
   }
 
-  claim not result.has(@truth.letter)
-
   letters_in(@plea.words).filter(letter => not @suspects.any(flaw => flaw.letter == letter))
 }
 
 // What the beam did under this load, if it has been weighed.
 pub fn Inquiry.reading(self, load: [Place]) -> Tilt? {
-  claim if result is some(seen) { seen == tilt(@plea.words, load, @truth) }
+  claim if result is some(seen) {
+    any weighing in @weighings { weighing.load == load and weighing.tilt == seen }
+  }
+
   claim (result is none) == every weighing in @weighings { weighing.load != load }
 
   for weighing in @weighings {
@@ -111,10 +135,10 @@ pub fn Inquiry.refusal(self, load: [Place]) -> Refusal? {
 }
 
 // Makes a weighing, unless there's a reason to refuse it. One that's refused costs nothing.
-pub fn Inquiry.weigh(edit self, load: [Place]) {
+pub fn Inquiry.weigh(edit self, load: [Place], truth: Flaw) {
   spec is_refused = old @refusal(load) is not none
-  spec true_tilt = tilt((old @plea).words, load, old @truth)
-  claim @truth == old @truth and @plea == old @plea
+  spec true_tilt = tilt((old @plea).words, load, truth)
+  claim @plea == old @plea
   claim if is_refused { identical(self, old self) }
   claim if not is_refused {
     @weighings == old @weighings + [Weighing { load, tilt: true_tilt }]
@@ -129,21 +153,23 @@ pub fn Inquiry.weigh(edit self, load: [Place]) {
   }
 
   if @refusal(load) is not none { return }
-  seen = tilt(@plea.words, load, @truth)
+  seen = tilt(@plea.words, load, truth)
+  proof one_more_weighing(@plea, @plea.suspects(), @weighings, Weighing { load, tilt: seen })
   @suspects = explaining(@plea.words, @suspects, load, seen)
   @weighings.push(Weighing { load, tilt: seen })
 }
 
 pub data Finding { named: Letter, truth: Flaw, verdict: Verdict }
 
-pub fn Inquiry.name(self, letter: Letter) -> Finding {
-  claim result.named == letter and result.truth == @truth
-  claim (result.verdict == :mistaken) == (letter != @truth.letter)
+pub fn Inquiry.name(self, letter: Letter, truth: Flaw) -> Finding {
+  proved require @suspects.has(truth)
+  claim result.named == letter and result.truth == truth
+  claim (result.verdict == :mistaken) == (letter != truth.letter)
 
   // Whoever names the only letter that's left never wrongs a baker.
   claim (result.verdict == :certain) == every flaw in @suspects { flaw.letter == letter }
 
-  verdict: Verdict = if letter != @truth.letter {
+  verdict: Verdict = if letter != truth.letter {
     :mistaken
   } else if is_settled(@suspects) {
     :certain
@@ -151,5 +177,5 @@ pub fn Inquiry.name(self, letter: Letter) -> Finding {
     :lucky
   }
 
-  Finding { named: letter, truth: @truth, verdict }
+  Finding { named: letter, truth, verdict }
 }

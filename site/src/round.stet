@@ -3,8 +3,8 @@
 import json { Json }
 import random
 import ./bakers { Baker }
-import ./balance { Load, Place }
-import ./inquiry { Finding, Inquiry }
+import ./balance { Load, Place, tilt }
+import ./inquiry { Finding, Inquiry, Plea, explains }
 import ./words { Flaw, Letter, letters_in }
 
 pub data Catch is Json { letter: Letter, weighings: Size, is_certain: Bool, apologies: Size }
@@ -47,19 +47,87 @@ pub proof fn a_mistake_changes_the_letter(seed: Int, baker: Baker, before: Size,
 }
 
 // This is none once the round is over.
-pub fn Round.baker(self) -> Baker? { Baker.all.get(@catches.size) }
+pub fn Round.baker(self) -> Baker? {
+  claim if result is some(baker) { Int(baker) == @catches.size } else { @catches.size == 7 }
+
+  Baker.all.get(@catches.size)
+}
+
+fn Round.truth(self, baker: Baker) -> Flaw {
+  claim result == false_letter(@seed, baker, @visit.apologies)
+
+  false_letter(@seed, baker, @visit.apologies)
+}
+
+// Whether a load may be weighed after the `earlier` ones. The false letter has no say in that.
+spec fn is_allowed(plea: Plea, earlier: [Load], load: [Place]) -> Bool {
+  earlier.size < plea.allowed_weighings
+    and load.size == plea.words.size
+    and load.has(:left)
+    and load.has(:right)
+    and every other in earlier { other != load }
+}
+
+// The loads that cost a weighing. A save that was edited, or made for an older plea, may have
+// others.
+spec fn paid_for(plea: Plea, loads: [Load]) -> [Load] {
+  latest = loads.last() else return []
+  earlier = paid_for(plea, loads[..loads.size - 1])
+  if is_allowed(plea, earlier, latest) { earlier + [latest] } else { earlier }
+}
+
+fn replay(plea: Plea, loads: [Load], truth: Flaw) -> Inquiry {
+  claim result.plea == plea
+  claim result.weighings.map(weighing => weighing.load) == paid_for(plea, loads)
+  claim explains(truth, plea.words, result.weighings)
+
+  var inquiry = Inquiry(plea)
+  for at, load in loads {
+    invariant inquiry.plea == plea and explains(truth, plea.words, inquiry.weighings)
+    invariant inquiry.weighings.map(weighing => weighing.load) == paid_for(plea, loads[..at])
+
+    inquiry.weigh(load, truth)
+  }
+
+  inquiry
+}
 
 pub fn Round.inquiry(self) -> Inquiry? {
+  claim (result is none) == (@baker() is none)
+  claim if result is some(inquiry) and @baker() is some(baker) {
+    inquiry.plea == baker.plea()
+      and inquiry.weighings.map(weighing => weighing.load) == paid_for(baker.plea(), @visit.loads)
+      and explains(@truth(baker), baker.plea().words, inquiry.weighings)
+      and inquiry.suspects.has(@truth(baker))
+  }
+
   baker = try @baker()
-  var inquiry = Inquiry(baker.plea(), false_letter(@seed, baker, @visit.apologies))
-  for load in @visit.loads { inquiry.weigh(load) }
-  inquiry
+  replay(baker.plea(), @visit.loads, @truth(baker))
+}
+
+// The balance always tells the truth, and the false letter is never cleared.
+pub proof fn nothing_misleads(round: Round, baker: Baker, inquiry: Inquiry, load: Load) {
+  require round.baker() == baker and round.inquiry() == inquiry
+  claim if inquiry.reading(load) is some(seen) {
+    seen == tilt(baker.plea().words, load, round.truth(baker))
+  }
+
+  claim not inquiry.cleared().has(round.truth(baker).letter)
 }
 
 // This is none until a letter has been named.
 pub fn Round.finding(self) -> Finding? {
+  claim (result is none) == (@visit.named is none or @baker() is none)
+  claim if result is some(found) and @baker() is some(baker) and @inquiry() is some(inquiry) {
+    found.named == @visit.named
+      and found.truth == @truth(baker)
+      and (found.verdict == :mistaken) == (found.named != found.truth.letter)
+      and (found.verdict == :certain)
+        == every flaw in inquiry.suspects { flaw.letter == found.named }
+  }
+
   letter = try @visit.named
-  (try @inquiry()).name(letter)
+  (try @inquiry()).name(letter, @truth(try @baker()))
 }
 
 pub fn Round.has_caught_here(self) -> Bool {

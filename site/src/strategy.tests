@@ -2,26 +2,37 @@ import ./bakers { Baker }
 import ./inquiry { Inquiry, Plea }
 import ./words { words_of }
 
-// Each inquiry has a different truth, but they've all seen the same so far, so they get the same
-// advice. Returns how many end in a certain answer.
-fn count_caught(inquiries: [Inquiry]) -> Int {
-  first = inquiries.first() else return 0
-  if is_settled(first.suspects) {
-    return inquiries.count(inquiry => inquiry.name(first.suspects[0].letter).verdict == :certain)
+// Follows the search's advice with each of these as the false letter. They've all tilted the beam
+// alike so far, so they get the same advice. Returns how many end in a certain answer.
+fn count_caught(inquiry: Inquiry, truths: [Flaw]) -> Int {
+  if is_settled(inquiry.suspects) {
+    return truths.count(
+      truth => inquiry.name(inquiry.suspects[0].letter, truth).verdict == :certain
+    )
   }
 
-  load = sure_load(first.plea.words, first.suspects, first.weighings_left()) else return 0
-  var weighed: List<Inquiry> = copy inquiries
-  for edit inquiry in weighed { inquiry.weigh(load) }
-  Tilt.all.sum(seen => count_caught(weighed.filter(inquiry => inquiry.reading(load) == seen)))
+  load = sure_load(inquiry.plea.words, inquiry.suspects, inquiry.weighings_left()) else return 0
+  expect inquiry.refusal(load) is none
+  Tilt.all.sum(seen => {
+    alike = truths.filter(truth => after_weighing(inquiry, load, truth).reading(load) == seen)
+    first = alike.first() else return 0
+    count_caught(after_weighing(inquiry, load, first), alike)
+  })
+}
+
+fn after_weighing(take inquiry: Inquiry, load: Load, truth: Flaw) -> Inquiry {
+  inquiry.weigh(load, truth)
+  inquiry
 }
 
 test "every plea is solved in its weighings without luck, whichever letter is false" {
   set_time_limit(120s)
-  plea = Baker.all[each(0..Baker.all.size)].plea()
-  inquiries = plea.suspects().map(truth => Inquiry(plea, truth))
-  expect inquiries.size >= 7
-  expect count_caught(inquiries) == inquiries.size
+  stall = each(0..Baker.all.size)
+  plea = Baker.all[stall].plea()
+
+  // These are each plea's letters, counted twice where they may be false either way.
+  expect plea.suspects().size == [19, 22, 14, 16, 24, 7, 18][stall]
+  expect count_caught(Inquiry(plea), plea.suspects()) == plea.suspects().size
 }
 
 fn has_sure_load(said: Str, weighings: Size) -> Bool {

@@ -1,6 +1,6 @@
 import test_tabs { css, wait }
-import ./playing { begin_morning_one, drawn_tilt, name, walk_past, weigh }
-import ./round { false_letter }
+import ./playing { begin_morning_one, drawn_tilt, name, save, walk_past, weigh }
+import ./round { Catch, Round, false_letter }
 
 with test_tabs
 
@@ -67,6 +67,22 @@ test "an apology is still counted at the end" {
   name(tab, "{Char(false_letter(1, :umm_khalil, 1).letter)}")
   tab.click("Close the ledger")
   expect tab.is_visible("0 of 7 proved by the balance, with 0 weighings and 1 apology.")
+}
+
+test "the totals add up every stall's weighings and apologies" {
+  tab = begin_morning_one()
+  catches = [
+    (5, true, 2), (0, false, 0), (3, true, 3), (1, false, 0), (4, true, 1), (2, true, 0),
+    (3, false, 0),
+  ].map(((weighings, is_certain, apologies)) => Catch {
+    letter: 'E',
+    weighings,
+    is_certain,
+    apologies,
+  })
+
+  save(tab, Round { seed: 1, catches })
+  expect tab.is_visible("4 of 7 proved by the balance, with 18 weighings and 6 apologies.")
 }
 
 test "a double click goes on by one screen" {

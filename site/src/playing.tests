@@ -1,5 +1,7 @@
 // Steps that the page tests share.
+import json
 import test_tabs { BrowserTab, css, open_tab }
+import ./round { Round }
 
 // On morning no. 1, the false letters are C, E, E, H, R, I and N.
 pub fn begin_morning_one() -> BrowserTab {
@@ -49,4 +51,9 @@ pub fn walk_past(stalls: Int) -> BrowserTab {
   }
 
   tab
+}
+
+// Saves a round as another tab would.
+pub fn save(tab: BrowserTab, round: Round) {
+  tab.store(:local, "bakers-words", `{"has_sound":false,"round":` + json.encode(round) + "}")
 }

@@ -139,6 +139,8 @@ pub fn Round.has_caught_here(self) -> Bool {
 // The letters that light the window, one to a pane.
 pub fn Round.caught(self) -> List<Letter> {
   claim result.size == @catches.size + (if @has_caught_here() { 1 } else { 0 })
+  claim every stall, earlier in @catches { result[stall] == earlier.letter }
+  claim if @has_caught_here() and @baker() is some(baker) { result.last() == @truth(baker).letter }
 
   var letters = @catches.map(earlier => earlier.letter)
   if @has_caught_here() and @visit.named is some(letter) { letters.push(letter) }
@@ -146,6 +148,17 @@ pub fn Round.caught(self) -> List<Letter> {
 }
 
 pub fn Round.weigh(edit self, load: [Place]) {
+  spec before = old self
+  spec is_accepted = before.visit.named is none
+    and before.baker() is some(baker)
+    and is_allowed(baker.plea(), paid_for(baker.plea(), before.visit.loads), load)
+  claim if is_accepted {
+    @visit.loads == before.visit.loads + [load]
+  } else {
+    identical(self, before)
+  }
+
+  claim identical(self, Round { ..before, visit: Visit { ..before.visit, loads: @visit.loads } })
   claim if old @visit.named is not none { identical(self, old self) }
 
   inquiry = @inquiry() else return
@@ -153,6 +166,16 @@ pub fn Round.weigh(edit self, load: [Place]) {
 }
 
 pub fn Round.toggle_crossed_out(edit self, letter: Letter) {
+  spec before = old self
+  claim every other: Letter {
+    @visit.crossed_out.has(other) == (before.visit.crossed_out.has(other) != (other == letter))
+  }
+
+  claim identical(self, Round {
+    ..before,
+    visit: Visit { ..before.visit, crossed_out: @visit.crossed_out },
+  })
+
   if @visit.crossed_out.has(letter) {
     @visit.crossed_out.retain(other => other != letter)
   } else {
@@ -163,15 +186,37 @@ pub fn Round.toggle_crossed_out(edit self, letter: Letter) {
 pub fn Round.name(edit self, letter: Letter) {
   // A letter that has been named can't be taken back.
   claim if old @visit.named is not none { identical(self, old self) }
+  claim if old @visit.named is none {
+    identical(self, Round { ..old self, visit: Visit { ..old @visit, named: letter } })
+  }
 
   if @visit.named is none { @visit.named = letter }
 }
 
 // Goes on to the next stall after a catch, or begins this one again after a mistake.
 pub fn Round.move_on(edit self) {
+  spec before = old self
+  claim @seed == before.seed
   claim @catches.size == old @catches.size + (if old @has_caught_here() { 1 } else { 0 })
+  claim if before.finding() is none { identical(self, before) }
+  claim if before.baker() is some(baker) and before.visit.named is some(named) {
+    if named == before.truth(baker).letter {
+      @catches.last() is some(caught)
+        and @catches == before.catches + [caught]
+        and caught.letter == named
+        and caught.weighings == paid_for(baker.plea(), before.visit.loads).size
+        and caught.is_certain == (before.finding()?.verdict == :certain)
+        and caught.apologies == before.visit.apologies
+        and @visit == Visit {}
+    } else {
+      @catches == before.catches
+        and @visit.apologies == before.visit.apologies + 1
+        and @visit == Visit { apologies: @visit.apologies }
+    }
+  }
 
   finding = @finding() else return
+  inquiry = @inquiry() else return
   if finding.verdict == :mistaken {
     @visit = Visit { apologies: @visit.apologies + 1 }
     return
@@ -179,7 +224,7 @@ pub fn Round.move_on(edit self) {
 
   caught = Catch {
     letter: finding.named,
-    weighings: @visit.loads.size,
+    weighings: inquiry.weighings.size,
     is_certain: finding.verdict == :certain,
     apologies: @visit.apologies,
   }

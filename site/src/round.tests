@@ -44,3 +44,10 @@ test "a mistake lights nothing, and the stall begins again" {
   round.move_on()
   expect round == Round { seed: 1, visit: Visit { apologies: 1 } }
 }
+
+test "a saved load that was never weighed isn't counted in the totals" {
+  var round = Round { seed: 1, visit: Visit { loads: [[:left, :right]] } }
+  round.name(round.answer())
+  round.move_on()
+  expect round.catches[0].weighings == 0
+}

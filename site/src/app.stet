@@ -4,16 +4,16 @@ import ./finale { Finale }
 import ./game
 import ./help { Help }
 import ./outcome { Outcome }
-import ./round { Round }
+import ./scene { Scene }
 import ./stall { Stall }
 import ./title { Title }
 
 view Page() {
-  <div class="market dark" style.--dawn={game.round.map(round => round.caught().size) else 0}>
-    if game.round is some(round) {
-      <TopBar round={round}/>
+  <div class="market dark" style.--dawn={game.scene?.caught.size else 0}>
+    if game.scene is some(scene) and game.morning_number is some(morning) {
+      <TopBar morning={morning}/>
       // The key gives each try at each stall a fresh screen, with empty pans.
-      <Screen round={round} key="{round.seed} {round.catches.size} {round.visit.apologies}"/>
+      <Screen scene={scene} key="{morning} {scene.catches.size} {scene.apologies}"/>
     } else {
       <Title/>
     }
@@ -21,9 +21,8 @@ view Page() {
   </div>
 }
 
-view Screen(round: Round) {
-  live inquiry = round.inquiry()
-  live is_named = round.visit.named is not none
+view Screen(scene: Scene) {
+  live is_named = scene.finding is not none
 
   task start_at_top {
     restart on @is_named
@@ -31,24 +30,24 @@ view Screen(round: Round) {
     Window.scroll("html", 0, 0)
   }
 
-  if round.baker() is some(baker) and @inquiry is some(inquiry) {
-    if round.finding() is some(finding) {
-      <Outcome round={round} baker={baker} finding={finding}/>
+  if scene.baker is some(baker) and scene.inquiry is some(inquiry) {
+    if scene.finding is some(finding) {
+      <Outcome scene={scene} baker={baker} finding={finding}/>
     } else {
-      <Stall round={round} baker={baker} inquiry={inquiry}/>
+      <Stall scene={scene} baker={baker} inquiry={inquiry}/>
     }
   } else {
-    <Finale round={round}/>
+    <Finale scene={scene}/>
   }
 }
 
-view TopBar(round: Round) {
+view TopBar(morning: Int) {
   var shows_help = false
 
   <header class="top-bar">
     <p>
       <span class="name">"Weigh the Baker’s Words"</span>
-      <span class="muted">"Morning no. {round.seed}"</span>
+      <span class="muted">"Morning no. {morning}"</span>
     </p>
     <button
       class="ghost small"

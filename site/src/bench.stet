@@ -44,7 +44,7 @@ pub view Bench(inquiry: Inquiry, cleared: [Letter], edit load: Load) {
 
   fn weigh() {
     game.weigh(@load)
-    if game.round?.inquiry()?.reading(@load) is some(seen) { sound.swing(seen) }
+    if game.scene?.inquiry?.reading(@load) is some(seen) { sound.swing(seen) }
 
     // The button that was pressed is now disabled, and would lose the focus.
     Window.focus("clear-pans")

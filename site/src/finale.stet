@@ -4,11 +4,12 @@ import ./city_window { CityWindow }
 import ./game
 import ./onward { Onward }
 import ./portrait { Portrait }
-import ./round { Catch, Round }
+import ./round { Catch }
+import ./scene { Scene }
 
-pub view Finale(round: Round) {
+pub view Finale(scene: Scene) {
   <main class="spread">
-    <CityWindow caught={round.caught()}/>
+    <CityWindow caught={scene.caught}/>
     <div class="tale">
       <p class="eyebrow">"Sunrise"</p>
       <h1 tabindex="-1" autofocus>"The city is awake."</h1>
@@ -18,7 +19,7 @@ pub view Finale(round: Round) {
         "under your arm. It is a little too heavy."
       </p>
       <ol class="bakers">
-        for i, caught in round.catches key i {
+        for i, caught in scene.catches key i {
           <li>
             <Portrait baker={Baker.all[i]}/>
             <b class.lucky={not caught.is_certain}>"{Char(caught.letter)}"</b>
@@ -26,7 +27,7 @@ pub view Finale(round: Round) {
           </li>
         }
       </ol>
-      <p class="summary">{summary(round.catches)}</p>
+      <p class="summary">{summary(scene.catches)}</p>
       <Onward on.press={game.abandon()}>"Walk another morning"</Onward>
     </div>
   </main>

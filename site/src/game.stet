@@ -12,7 +12,8 @@ data Saved is Json { round: Round? = none, has_apprentice: Bool = true, has_soun
 
 live saved = storage.slot("bakers-words", Saved {})
 
-pub live round = @saved.value.round
+pub live scene = @saved.value.round?.scene()
+pub live morning_number = @saved.value.round?.seed
 pub live has_apprentice = @saved.value.has_apprentice
 pub live has_sound = @saved.value.has_sound
 

@@ -29,8 +29,8 @@ pub view Naming(inquiry: Inquiry, cleared: [Letter]) {
 
 fn accuse(letter: Letter) {
   game.name(letter)
-  round = game.round else return
-  if round.has_caught_here() { sound.kindle(round.caught().size) }
+  scene = game.scene else return
+  if scene.caught.size > scene.catches.size { sound.kindle(scene.caught.size) }
 }
 
 view Choice(letters: [Letter], cleared: [Letter], first_choice: Letter?, on.close) {

@@ -5,13 +5,13 @@ import ./game
 import ./inquiry { Finding }
 import ./onward { Onward }
 import ./portrait { Portrait }
-import ./round { Round }
+import ./scene { Scene }
 
-pub view Outcome(round: Round, baker: Baker, finding: Finding) {
+pub view Outcome(scene: Scene, baker: Baker, finding: Finding) {
   live is_caught = finding.verdict != :mistaken
 
   <main class="spread">
-    <CityWindow caught={round.caught()} is_kindling={@is_caught}/>
+    <CityWindow caught={scene.caught} is_kindling={@is_caught}/>
     <div class="tale">
       if @is_caught {
         <Confession baker={baker} finding={finding}/>

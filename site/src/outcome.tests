@@ -1,6 +1,6 @@
 import test_tabs { css, wait }
 import ./playing { begin_morning_one, drawn_tilt, name, save, walk_past, weigh }
-import ./round { Catch, Round, false_letter }
+import ./round { Catch, Round, answer_at }
 
 with test_tabs
 
@@ -64,7 +64,7 @@ test "an apology is still counted at the end" {
   tab = walk_past(6)
   name(tab, "O")
   tab.click("Hear the plea again")
-  name(tab, "{Char(false_letter(1, :umm_khalil, 1).letter)}")
+  name(tab, "{Char(answer_at(1, :umm_khalil, apologies: 1))}")
   tab.click("Close the ledger")
   expect tab.is_visible("0 of 7 proved by the balance, with 0 weighings and 1 apology.")
 }

@@ -5,6 +5,7 @@ import random
 import ./bakers { Baker }
 import ./balance { Load, Place, tilt }
 import ./inquiry { Finding, Inquiry, Plea, explains }
+import ./scene { Scene }
 import ./words { Flaw, Letter, letters_in }
 
 pub data Catch is Json { letter: Letter, weighings: Size, is_certain: Bool, apologies: Size }
@@ -31,7 +32,7 @@ fn shuffled_letters(seed: Int, baker: Baker) -> List<Letter> {
 }
 
 // A mistake shows the answer, so each new try at a stall takes the next letter of a shuffle.
-pub fn false_letter(seed: Int, baker: Baker, apologies: Size) -> Flaw {
+fn false_letter(seed: Int, baker: Baker, apologies: Size) -> Flaw {
   claim baker.plea().suspects().has(result)
   claim result.fault == baker.fault
 
@@ -47,7 +48,7 @@ pub proof fn a_mistake_changes_the_letter(seed: Int, baker: Baker, before: Size,
 }
 
 // This is none once the round is over.
-pub fn Round.baker(self) -> Baker? {
+fn Round.baker(self) -> Baker? {
   claim if result is some(baker) { Int(baker) == @catches.size } else { @catches.size == 7 }
 
   Baker.all.get(@catches.size)
@@ -92,7 +93,7 @@ fn replay(plea: Plea, loads: [Load], truth: Flaw) -> Inquiry {
   inquiry
 }
 
-pub fn Round.inquiry(self) -> Inquiry? {
+fn Round.inquiry(self) -> Inquiry? {
   claim (result is none) == (@baker() is none)
   claim if result is some(inquiry) and @baker() is some(baker) {
     inquiry.plea == baker.plea()
@@ -116,7 +117,7 @@ pub proof fn nothing_misleads(round: Round, baker: Baker, inquiry: Inquiry, load
 }
 
 // This is none until a letter has been named.
-pub fn Round.finding(self) -> Finding? {
+fn Round.finding(self) -> Finding? {
   claim (result is none) == (@visit.named is none or @baker() is none)
   claim if result is some(found) and @baker() is some(baker) and @inquiry() is some(inquiry) {
     found.named == @visit.named
@@ -130,14 +131,14 @@ pub fn Round.finding(self) -> Finding? {
   (try @inquiry()).name(letter, @truth(try @baker()))
 }
 
-pub fn Round.has_caught_here(self) -> Bool {
+fn Round.has_caught_here(self) -> Bool {
   claim result == (@finding() is some(found) and found.named == found.truth.letter)
 
   @finding() is some(finding) and finding.verdict != :mistaken
 }
 
 // The letters that light the window, one to a pane.
-pub fn Round.caught(self) -> List<Letter> {
+fn Round.caught(self) -> List<Letter> {
   claim result.size == @catches.size + (if @has_caught_here() { 1 } else { 0 })
   claim every stall, earlier in @catches { result[stall] == earlier.letter }
   claim if @has_caught_here() and @baker() is some(baker) { result.last() == @truth(baker).letter }
@@ -145,6 +146,48 @@ pub fn Round.caught(self) -> List<Letter> {
   var letters = @catches.map(earlier => earlier.letter)
   if @has_caught_here() and @visit.named is some(letter) { letters.push(letter) }
   letters
+}
+
+pub fn Round.scene(self) -> Scene {
+  claim result.baker == @baker() and result.inquiry == @inquiry() and result.finding == @finding()
+  claim result.caught == @caught() and result.catches == @catches
+
+  Scene {
+    baker: @baker(),
+    inquiry: @inquiry(),
+    finding: @finding(),
+    apologies: @visit.apologies,
+    crossed_out: @visit.crossed_out,
+    caught: @caught(),
+    catches: @catches,
+  }
+}
+
+// Until a letter is named, the scene depends on the false letter only through the tilts that were
+// paid for. Two rounds with different seeds look the same for as long as those tilts agree.
+pub proof fn keeps_the_secret(one: Round, other: Round, baker: Baker) {
+  require one.catches == other.catches and one.visit == other.visit
+  require one.baker() == baker and one.visit.named is none
+  require one.inquiry() returns _ and other.inquiry() returns _
+  require every load in paid_for(baker.plea(), one.visit.loads) {
+    tilt(baker.plea().words, load, one.truth(baker))
+      == tilt(baker.plea().words, load, other.truth(baker))
+  }
+
+  claim identical(one.scene(), other.scene())
+
+  if one.inquiry() is some(first) and other.inquiry() is some(second) {
+    spec paid = paid_for(baker.plea(), one.visit.loads)
+    prove first.weighings.size == paid.size and second.weighings.size == paid.size
+    prove every i in 0..paid.size {
+      first.weighings[i].load == paid[i] and second.weighings[i].load == paid[i]
+    }
+
+    prove every i in 0..paid.size { first.weighings[i] == second.weighings[i] }
+    prove first.weighings == second.weighings
+    prove identical(first, second)
+    prove one.caught() == other.caught()
+  }
 }
 
 pub fn Round.weigh(edit self, load: [Place]) {

@@ -1,5 +1,9 @@
 import ./balance { empty_load }
 
+pub fn answer_at(seed: Int, baker: Baker, apologies: Size = 0) -> Letter {
+  false_letter(seed, baker, apologies).letter
+}
+
 fn Round.answer(self) -> Letter {
   false_letter(@seed, @baker() else panic("the round is over"), @visit.apologies).letter
 }

@@ -9,12 +9,12 @@ import ./inquiry { Inquiry }
 import ./ledger { Ledger }
 import ./naming { Naming }
 import ./portrait { Portrait }
-import ./round { Round }
+import ./scene { Scene }
 import ./slate { Slate }
 
-pub view Stall(round: Round, baker: Baker, inquiry: Inquiry) {
+pub view Stall(scene: Scene, baker: Baker, inquiry: Inquiry) {
   var load = empty_load(inquiry.plea.words)
-  live cleared = if game.has_apprentice { inquiry.cleared() } else { round.visit.crossed_out }
+  live cleared = if game.has_apprentice { inquiry.cleared() } else { scene.crossed_out }
 
   <main class="stall">
     <Greeting baker={baker}/>
@@ -26,7 +26,7 @@ pub view Stall(round: Round, baker: Baker, inquiry: Inquiry) {
       <Ledger inquiry={inquiry}/>
     </div>
     <aside class="progress">
-      <CityWindow caught={round.caught()}/>
+      <CityWindow caught={scene.caught}/>
       <p class="eyebrow">"Stall {Int(baker) + 1} of {Baker.all.size}"</p>
     </aside>
   </main>

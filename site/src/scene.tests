@@ -1,0 +1,71 @@
+// Plays two mornings side by side, with different false letters, and compares the pages.
+import test_tabs { BrowserTab, css, open_tab }
+import ./playing { drawn_tilt, load_pans, save }
+import ./round { Round, answer_at }
+
+with test_tabs
+
+// Opens a stall, in a browser of its own, on the first morning whose false letter there is this
+// one.
+fn stall_hiding(baker: Baker, letter: Letter) -> BrowserTab {
+  var seed = 1
+  while answer_at(seed, baker) != letter { seed += 1 }
+  earlier = Catch { letter: 'A', weighings: 0, is_certain: false, apologies: 0 }
+  tab = open_tab("/", browser: "morning {seed}")
+  save(tab, Round { seed, catches: List.filled(Int(baker), earlier) })
+  tab
+}
+
+fn shown(tab: BrowserTab) -> Text {
+  morning = tab.texts(css(".top-bar .muted")).join("")
+  tab.title() + tab.screen().replace(morning, "")
+}
+
+// A line for each element at or under `path` that has this attribute, which a screen may not show.
+fn values_of(tab: BrowserTab, attribute: Str, path: Str = ".market") -> List<Text> {
+  var lines = List<Text>()
+  if tab.attribute(css(path), attribute) is some(value) { lines.push("{path}: {value}") }
+
+  // It would take minutes to go through the parts of the pictures.
+  for child in 1..=tab.count(css("{path}:not(svg):has([{attribute}]) > *")) {
+    lines.append(values_of(tab, attribute, path: "{path} > :nth-child({child})"))
+  }
+
+  lines
+}
+
+test "two false letters give the same page until a tilt that's paid for tells them apart" {
+  set_time_limit(120s)
+  (one, other) = (stall_hiding(:umm_khalil, 'M'), stall_hiding(:umm_khalil, 'T'))
+  if each(false, true) {
+    for tab in [one, other] { tab.click("Salim, your apprentice, helps") }
+  }
+
+  expect shown(one) == shown(other)
+
+  for tab in [one, other] { load_pans(tab, "no", "one") }
+  for tab in [one, other] { tab.click("Weigh") }
+  expect drawn_tilt(one) == "right"
+  expect shown(one) == shown(other)
+
+  // This load would tell them apart, but it hasn't been paid for.
+  for tab in [one, other] { load_pans(tab, "home", "here") }
+  for tab in [one, other] { tab.click("Name the false letter") }
+  expect shown(one) == shown(other)
+  for tab in [one, other] { tab.click("Not yet") }
+  expect shown(one) == shown(other)
+  for attribute in ["title", "aria-description", "class", "style", "data-tilt"] {
+    expect values_of(one, attribute) == values_of(other, attribute)
+  }
+
+  for tab in [one, other] { tab.click("Weigh") }
+  expect drawn_tilt(one) == "left" and drawn_tilt(other) == "level"
+  expect shown(one) != shown(other) and values_of(one, "data-tilt") != values_of(other, "data-tilt")
+}
+
+test "Salim's hint is the same whichever letter is false" {
+  (one, other) = (stall_hiding(:dawud, 'A'), stall_hiding(:dawud, 'S'))
+  for tab in [one, other] { tab.click("Let Salim load the pans") }
+  expect one.is_enabled("Weigh")
+  expect shown(one) == shown(other)
+}

@@ -1,5 +1,6 @@
 import test_tabs { BrowserTab, css, open_tab, wait }
-import ./playing { begin_morning_one, load_pans, name, spelled, weigh }
+import ./playing { begin_morning_one, load_pans, name, save, spelled, walk_past, weigh }
+import ./round { Round, Visit }
 
 with test_tabs
 
@@ -115,6 +116,22 @@ test "two tabs share one round, and one allowance of weighings" {
   name(first, "C")
   first.click("Walk on")
   expect second.is_visible("Maryam") and second.count(css("dialog, .pan .glass")) == 0
+}
+
+test "a tab that slept through a mistake spends nothing of the next try" {
+  tab = begin_morning_one()
+  save(tab, Round { seed: 1, visit: Visit { apologies: 1 } }, is_heard: false)
+  if each(true, false) { name(tab, "C") } else { weigh(tab, "father", "never") }
+  expect tab.is_visible("5 weighings left") and tab.count(css("dialog, .pan .glass")) == 0
+  weigh(tab, "father", "never")
+  expect tab.is_visible("4 weighings left")
+}
+
+test "a tab that slept on the first or last screen doesn't erase a newer round" {
+  tab = if each(true, false) { open_tab("/") } else { walk_past(7) }
+  save(tab, Round { seed: 2 }, is_heard: false)
+  tab.click(css(".tale .primary"))
+  expect tab.is_visible("Morning no. 2")
 }
 
 test "a damaged save leads to the first screen" {

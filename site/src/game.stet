@@ -32,25 +32,28 @@ fn seed_for(morning: Morning?) -> Morning {
   morning else (1 + Random.below(99_999))
 }
 
+// A tab that was asleep may show a round that another has gone on with. A press there was meant for
+// what it shows, so it only brings that tab up to date.
+fn change_round(change: pure fn(edit Round?)) {
+  shown = copy @saved.value.round
+  @saved.change(it => if it.round == shown { change(edit it.round) })
+}
+
+fn play(move: pure fn(edit Round)) {
+  change_round(round => if edit round is some(current) { move(edit current) })
+}
+
 pub fn begin(morning: Morning?) {
   seed = seed_for(morning)
-  @saved.change(it => it.round = Round { seed })
+  change_round(round => round = Round { seed })
 }
 
-pub fn abandon() { @saved.change(it => it.round = none) }
+pub fn abandon() { change_round(round => round = none) }
 
-pub fn weigh(load: Load) {
-  @saved.change(it => if edit it.round is some(current) { current.weigh(load) })
-}
+pub fn weigh(load: Load) { play(round => round.weigh(load)) }
 
-pub fn name(letter: Letter) {
-  @saved.change(it => if edit it.round is some(current) { current.name(letter) })
-}
+pub fn name(letter: Letter) { play(round => round.name(letter)) }
 
-pub fn move_on() {
-  @saved.change(it => if edit it.round is some(current) { current.move_on() })
-}
+pub fn move_on() { play(round => round.move_on()) }
 
-pub fn toggle_crossed_out(letter: Letter) {
-  @saved.change(it => if edit it.round is some(current) { current.toggle_crossed_out(letter) })
-}
+pub fn toggle_crossed_out(letter: Letter) { play(round => round.toggle_crossed_out(letter)) }

@@ -53,7 +53,8 @@ pub fn walk_past(stalls: Int) -> BrowserTab {
   tab
 }
 
-// Saves a round as another tab would.
-pub fn save(tab: BrowserTab, round: Round) {
-  tab.store(:local, "bakers-words", `{"has_sound":false,"round":` + json.encode(round) + "}")
+// Saves a round as another tab would. A tab that's asleep doesn't hear of it.
+pub fn save(tab: BrowserTab, round: Round, is_heard: Bool = true) {
+  text = `{"has_sound":false,"round":` + json.encode(round) + "}"
+  tab.store(:local, "bakers-words", text, is_heard: is_heard)
 }

@@ -1,4 +1,4 @@
-import test_tabs { css, wait }
+import test_tabs { BoundingBox, css, wait }
 import ./playing { begin_morning_one, drawn_tilt, name, save, walk_past, weigh }
 import ./round { Catch, Round, answer_at }
 
@@ -92,4 +92,27 @@ test "a double click goes on by one screen" {
   tab.double_click("Walk on")
   wait(1s)
   expect tab.is_visible("Stall 2 of 7") and tab.is_visible("4 weighings left")
+}
+
+test "a double click that names a letter doesn't skip what follows" {
+  set_time_limit(120s)
+  tab = begin_morning_one()
+  tab.click("Name the false letter")
+  tab.click(css("dialog .letters button", text: "F"))
+  pressed = tab.bounding_box("Name F")
+  tab.point_at("Name F", 15.0, 22.0)
+  tab.double_click("Name F")
+  wait(1s)
+  expect tab.is_visible("The F is true.")
+
+  // This shows nothing unless the second click fell on the button that leads onward.
+  pointer = BoundingBox { x: pressed.x + 15.0, y: pressed.y + 22.0, width: 1.0, height: 1.0 }
+  expect tab.bounding_box("Hear the plea again").overlaps(pointer)
+  if each(true, false) {
+    tab.click("Hear the plea again")
+  } else {
+    tab.press_in("Hear the plea again", "enter")
+  }
+
+  expect tab.is_visible("5 weighings left")
 }

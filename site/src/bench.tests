@@ -1,4 +1,4 @@
-import test_tabs { css, wait }
+import test_tabs { BrowserTab, css, wait }
 import ./playing { begin_morning_one, drawn_tilt, load_pans, spelled, strip, weigh }
 
 with test_tabs
@@ -97,4 +97,58 @@ test "a finger's two taps reach the right pan" {
   wait(3s)
   for _ in 0..2 { tab.tap(strip("never")) }
   expect spelled(tab, ".pan-right .glass") == ["NEVER"]
+}
+
+// The page is taller than this phone, so the browser would take a moving finger for a scroll.
+fn begin_on_phone() -> BrowserTab {
+  tab = begin_morning_one()
+  tab.resize(390, 800)
+  wait(3s)
+  tab
+}
+
+// A finger lifts a strip by resting on it.
+fn lift(tab: BrowserTab, target: Str) {
+  tab.finger_down(target, 8.0, 8.0)
+  wait(1s)
+  expect tab.count(css(".held")) == 1
+}
+
+test "a finger drags a word to a pan, across to the other, and back, without scrolling" {
+  set_time_limit(120s)
+  tab = begin_on_phone()
+  top = tab.bounding_box(css(".scales")).y
+  for (from, pan) in [(strip("never"), ".pan-right"), (css(".heap button"), ".pan-left")] {
+    lift(tab, from)
+    tab.finger_move(css(pan), 60.0, 50.0)
+    tab.finger_up()
+    wait(1s)
+    expect spelled(tab, "{pan} .glass") == ["NEVER"] and tab.count(css(".pan .glass, .held")) == 1
+  }
+
+  lift(tab, "Take off never")
+  tab.finger_move(strip("father"), 8.0, 8.0)
+  tab.finger_up()
+  expect tab.count(css(".pan .glass, .held")) == 0
+  expect tab.bounding_box(css(".scales")).y == top
+}
+
+test "a finger's drag that's interrupted moves nothing" {
+  set_time_limit(120s)
+  tab = begin_on_phone()
+  lift(tab, strip("never"))
+  tab.finger_move(css(".pan-right"), 60.0, 50.0)
+  tab.cancel_touch()
+  expect tab.count(css(".pan .glass, .held")) == 0
+}
+
+test "a finger that swipes across a strip scrolls the page, and moves nothing" {
+  set_time_limit(120s)
+  tab = begin_on_phone()
+  top = tab.bounding_box(css(".scales")).y
+  tab.finger_down(strip("never"), 8.0, 8.0)
+  tab.finger_move(strip("never"), 8.0, -150.0)
+  tab.finger_up()
+  expect tab.count(css(".pan .glass, .held")) == 0
+  expect tab.bounding_box(css(".scales")).y < top
 }

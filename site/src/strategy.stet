@@ -34,6 +34,11 @@ pub fn sure_load(words: [Text], suspects: [Flaw], weighings: Int) -> Load? {
     }
   }
 
+  // Both pans are loaded, with the baker's own words.
+  claim if result is some(load) {
+    load.size == words.size and load.has(:left) and load.has(:right)
+  }
+
   claim if result is not none { is_solvable(words, suspects, weighings) }
 
   if weighings <= 0 { return none }

@@ -59,3 +59,18 @@ test "the opening that the page suggests, father against never, needs no luck af
     expect is_settled(rest) or sure_load(plea.words, rest, plea.allowed_weighings - 1) is not none
   }
 }
+
+// A load of the last baker's seven words, of which Dawud takes the first four.
+type Places = [Place; 7]
+
+test "after any opening, the balance accepts a hint, and hints end in certainty" (
+  places: Places,
+  pick: u8,
+) {
+  plea = each(Baker.dawud, Baker.umm_khalil).plea()
+  truth = plea.suspects()[Int(pick) % plea.suspects().size]
+  inquiry = after_weighing(Inquiry(plea), places[..plea.words.size], truth)
+  if sure_load(plea.words, inquiry.suspects, inquiry.weighings_left()) is not none {
+    expect count_caught(inquiry, inquiry.suspects) == inquiry.suspects.size
+  }
+}

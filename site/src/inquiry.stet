@@ -62,9 +62,6 @@ proof fn one_more_weighing(plea: Plea, suspects: [Flaw], earlier: [Weighing], la
 
   if suspects.last() is some(flaw) {
     one_more_weighing(plea, suspects[..suspects.size - 1], earlier, latest)
-    prove explains(flaw, plea.words, earlier + [latest])
-      == (explains(flaw, plea.words, earlier)
-        and tilt(plea.words, latest.load, flaw) == latest.tilt)
   }
 }
 

@@ -116,3 +116,15 @@ test "a double click that names a letter doesn't skip what follows" {
 
   expect tab.is_visible("5 weighings left")
 }
+
+test "the second half of a slow double click doesn't skip a story" {
+  tab = begin_morning_one()
+  name(tab, "C")
+
+  // By now only Onward's own guard stands in the way. A click's detail is its count.
+  wait(1s)
+  tab.fire_event("Walk on", "click", detail: each("2", "3"))
+  expect tab.is_visible("The C is hollow.")
+  tab.fire_event("Walk on", "click", detail: "1")
+  expect tab.is_visible("Maryam")
+}

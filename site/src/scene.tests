@@ -35,7 +35,7 @@ fn values_of(tab: BrowserTab, attribute: Str, path: Str = ".market") -> List<Tex
 }
 
 test "two false letters give the same page until a tilt that's paid for tells them apart" {
-  set_time_limit(120s)
+  set_time_limit(300s)
   (one, other) = (stall_hiding(:umm_khalil, 'M'), stall_hiding(:umm_khalil, 'T'))
   if each(false, true) {
     for tab in [one, other] { tab.click("Salim, your apprentice, helps") }

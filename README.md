@@ -33,31 +33,59 @@ round is saved in the browser as you go. A morning's number is its seed, so frie
   weighings. Putting the same strips back on the same pans shows the old reading for nothing.
 - A right guess lights the pane too, but is called lucky. A wrong letter costs an apology, and the
   stall begins again with a different false letter.
+- Until a letter is named, the page depends on the false letter only through the tilts that were
+  paid for. The morning's number is the exception, since it's the seed.
+- A morning that's left blank is drawn at random, from 1 to 99999.
+- Tabs share one round. If a tab has missed another's move, its next move only brings it up to date.
 
 ## What's proved
 
-For any words, any load and any false letter:
+These hold for any seed, any load and any saved round. They're about calls that return, so they
+don't rule out a panic.
 
-- The balance tilts toward the pan whose letters weigh more, and is level just when they weigh the
-  same. Every reading that an inquiry records or repeats is that true tilt.
-- An inquiry holds no more weighings than its plea allows, and each only places that plea's words.
-  A weighing is accepted exactly when one is left, both pans are loaded and the load is new. One
-  that's refused changes nothing.
-- A weighing clears exactly the suspects that would have tilted the beam another way. The false
-  letter is never cleared, so naming the only letter that's left is never a mistake.
-- When Salim's search offers a load, the letter can still be found in the weighings that remain,
-  whatever the beam does.
-- The round counts a pane as lit, and goes on to the next stall, just when the right letter was
-  named. Until you move on, naming again or weighing again changes nothing.
+- **The stalls.** Each allows two to five weighings. Only the last baker's letter is heavy, and only
+  at her stall and Farrukh's are both faults suspected. The first suspects are exactly the letters
+  of the plea's words, with each such fault. Splitting a speech into words is only tested.
+- **The false letter** is always one of those suspects. After a mistake it's a different letter, if
+  the plea has two. That every plea does is only tested.
+- **The balance** tilts toward the pan whose letters weigh more, and is level just when they weigh
+  the same. Every reading that a round records or repeats is that true tilt, for the words of the
+  baker at that stall and the false letter of that try.
+- **A weighing** is recorded exactly when no letter has been named, a weighing is left, and the load
+  is new, is of this plea's words and has some on each pan. One that's refused changes nothing.
+- **A letter is cleared** exactly when it was said, and none of its suspects would have given all the
+  tilts so far. The false letter is never cleared, so naming the only one left is never a mistake.
+- **The verdict** is a mistake just when the letter is true, certain just when no other was left, and
+  otherwise lucky. Until you move on, naming again or weighing again changes nothing.
+- **The right letter** lights one pane with that letter, and leads to the next stall. The round
+  keeps that letter, whether it was certain, that try's weighings and that stall's apologies. A
+  wrong one adds an apology and empties the ledger. Neither changes an earlier catch.
+- **The secret.** The views draw a `Scene`. Until a letter is named, two rounds that differ only in
+  their seed give the same scene, if the tilts that were paid for agree.
+- **A hint.** When Salim's search offers a load, the letter can still be found in the weighings
+  that remain, whatever the beam does. That he finds one is only tested.
+- **A morning** that's typed is the seed, and a blank one is a draw from all 99999. That the form's
+  value gets there, and that the seed is saved, is only tested.
+
+No proof says what a view draws, so the secret also rests on three lines of package.stet, which the
+compiler checks. Only `game` may call the round or use storage, and only `round` may use the seed's
+random stream. `game` is trusted to hand out nothing of the round but its scene and its number.
+Someone who copied the shuffle could work a letter out from that number.
 
 ## What's only tested
 
 - **Every plea can be solved in its weighings without luck.** The test plays all seven pleas against
-  every letter, both hollow and heavy where you aren't told which, and always ends certain. That's
-  every case that a seed can pick. Run it after changing any word of a plea.
-- Splitting a plea into words, listing its first suspects, and the seed's choice among them.
-- Saving, replaying a saved round, and sharing one between tabs.
-- All that's drawn or pressed: the beam, the ledger, the slate, the forecast, the window and the totals.
+  every suspect, and always ends certain. By the proofs above, that's every case that a seed can
+  pick. The prover can't run the search, so run this test after changing any word of a plea.
+- That the page itself keeps the secret. At two stalls, a test plays two false letters side by side
+  and compares the screens. At one it also compares tooltips, classes and styles, outside the pictures.
+- Saving and loading a round, and sharing one between tabs.
+- All that's drawn or pressed: the beam, the ledger, the slate, the forecast, the window, adding up
+  the last screen's totals, dragging by mouse and by finger, and quick and slow double clicks.
+
+Two things are checked as the page runs: that a typed morning is in range, and that a save can be
+read. A damaged save leads to the first screen. The catches in a save that was edited by hand are
+believed.
 
 Salim's search is cut short to keep the page quick. After weighings of your own, he may see no sure
 way where there is one. The chimes are played in one test, but nothing checks how they sound.
@@ -65,7 +93,8 @@ way where there is one. The chimes are played in one test, but nothing checks ho
 ## The code
 
 In site/src, the rules are in `words`, `balance`, `inquiry`, `strategy` and `round`, and the pleas
-and stories in `bakers`. `game` holds the saved state. The rest draws the page, starting from `app`.
+and stories in `bakers`. `game` holds the saved state, and `scene` is what the views are told of
+it. The rest draws the page, starting from `app`.
 
 Of Stet's own parts, it uses the look, icons, dialogs, and the dragging of extra/sortable. It leaves
 sortable's lists, since words have no order on a pan and must keep their places on the counter. It

@@ -139,6 +139,16 @@ test "a damaged save leads to the first screen" {
   tab.store(:local, "bakers-words", each("crumbs", `{"round":{"seed":1,"visit":{"named":7}}}`))
   tab.reload()
   expect tab.is_visible("Begin the round")
+  tab.click("Begin the round")
+  expect tab.is_visible("Yusuf")
+}
+
+test "a round goes on when it can't be saved" {
+  tab = begin_morning_one()
+  tab.set_storage_full(true)
+  weigh(tab, "father", "never")
+  weigh(tab, "they", "come")
+  expect tab.is_visible("3 weighings left")
 }
 
 test "a saved load of words that weren't said is never weighed" {

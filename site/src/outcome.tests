@@ -29,6 +29,24 @@ test "a wrong letter lights nothing, survives a reload, and changes the answer" 
   expect tab.is_visible("The C is true.")
 }
 
+test "the letter that a mistake has shown isn't suspected on the next try" {
+  var seed = 1
+  while answer_at(seed, :dawud) != 'I' or answer_at(seed, :dawud, apologies: 1) != 'S' { seed += 1 }
+  earlier = Catch { letter: 'A', weighings: 0, is_certain: false, apologies: 0 }
+  tab = begin_morning_one()
+  save(tab, Round { seed, catches: List.filled(5, earlier) })
+  name(tab, "A")
+  expect tab.has_text(css(".tale"), "The false letter was I.")
+  expect tab.has_text(css(".tale"), "a different letter will be false")
+  tab.click("Hear the plea again")
+
+  // This tilt means I or S, and the page has just said that it won't be I.
+  weigh(tab, "sit", "eat")
+  expect tab.texts(css(".advice")) == ["“Only S is left. You can name it safely.”"]
+  name(tab, "S")
+  expect tab.is_visible("Proved by the balance")
+}
+
 test "a choice that's abandoned names nothing, and is forgotten" {
   tab = begin_morning_one()
   tab.click("Name the false letter")

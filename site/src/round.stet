@@ -130,6 +130,19 @@ fn Round.finding(self) -> Finding? {
   (try @inquiry()).name(letter, @truth(try @baker()))
 }
 
+// After a mistake, the suspects are exactly those that fit all that the inspector has been told:
+// the plea, this try's tilts, and that the letter which was shown won't be false again.
+pub proof fn learns_from_a_mistake(mistaken: Round, retry: Round, baker: Baker, flaw: Flaw) {
+  require retry.seed == mistaken.seed and retry.baker() == baker and mistaken.baker() == baker
+  require retry.visit.apologies == mistaken.visit.apologies + 1
+  claim if mistaken.finding() is some(shown) and retry.inquiry() is some(inquiry) {
+    inquiry.suspects.has(flaw)
+      == (baker.plea().suspects().has(flaw)
+        and explains(flaw, baker.plea().words, inquiry.weighings)
+        and flaw.letter != shown.truth.letter)
+  }
+}
+
 fn Round.has_caught_here(self) -> Bool {
   claim result == (@finding() is some(found) and found.named == found.truth.letter)
 

@@ -32,7 +32,8 @@ round is saved in the browser as you go. A morning's number is its seed, so frie
 - A pan takes any number of the baker's words, and each pan needs one. A stall allows two to five
   weighings. Putting the same strips back on the same pans shows the old reading for nothing.
 - A right guess lights the pane too, but is called lucky. A wrong letter costs an apology, and the
-  stall begins again with a different false letter.
+  stall begins again with a different false letter. The apology shows the old one, which counts as
+  cleared for that next try.
 - Until a letter is named, the page depends on the false letter only through the tilts that were
   paid for. The morning's number is the exception, since it's the seed.
 - A morning that's left blank is drawn at random, from 1 to 99999.
@@ -45,7 +46,8 @@ don't rule out a panic.
 
 - **The stalls.** Each allows two to five weighings. Only the last baker's letter is heavy, and only
   at her stall and Farrukh's are both faults suspected. The first suspects are exactly the letters
-  of the plea's words, with each such fault. Splitting a speech into words is only tested.
+  of the plea's words, with each such fault, less the letter that a mistake has just shown.
+  Splitting a speech into words is only tested.
 - **The false letter** is always one of those suspects. After a mistake it's a different letter, if
   the plea has two. That every plea does is only tested.
 - **The balance** tilts toward the pan whose letters weigh more, and is level just when they weigh
@@ -61,7 +63,8 @@ don't rule out a panic.
   keeps that letter, whether it was certain, that try's weighings and that stall's apologies. A
   wrong one adds an apology and empties the ledger. Neither changes an earlier catch.
 - **The secret.** The views draw a `Scene`. Until a letter is named, two rounds that differ only in
-  their seed give the same scene, if the tilts that were paid for agree.
+  their seed give the same scene, if they agree on the tilts that were paid for, and on the letter
+  that a mistake has just shown.
 - **A hint.** When Salim's search offers a load, the letter can still be found in the weighings
   that remain, whatever the beam does. That he finds one is only tested.
 - **A morning** that's typed is the seed, and a blank one is a draw from all 99999. That the form's
@@ -74,9 +77,10 @@ Someone who copied the shuffle could work a letter out from that number.
 
 ## What's only tested
 
-- **Every plea can be solved in its weighings without luck.** The test plays all seven pleas against
-  every suspect, and always ends certain. By the proofs above, that's every case that a seed can
-  pick. The prover can't run the search, so run this test after changing any word of a plea.
+- **Every plea can be solved in its weighings without luck.** Two tests play all seven pleas against
+  every suspect, on a first try and after any mistake, and always end certain. By the proofs above,
+  that's every case that a seed can pick. The prover can't run the search, so run these tests after
+  changing any word of a plea.
 - That the page itself keeps the secret. At two stalls, a test plays two false letters side by side
   and compares the screens. At one it also compares tooltips, classes and styles, outside the pictures.
 - Saving and loading a round, and sharing one between tabs.

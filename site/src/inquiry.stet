@@ -21,6 +21,14 @@ pub fn Plea.suspects(self) -> List<Flaw> {
   letters_in(@words).flat_map(letter => @faults.map(fault => Flaw { letter, fault }))
 }
 
+fn Plea.suspects_except(self, letter: Letter?) -> List<Flaw> {
+  claim every flaw: Flaw {
+    result.has(flaw) == (@suspects().has(flaw) and flaw.letter != letter)
+  }
+
+  @suspects().filter(flaw => flaw.letter != letter)
+}
+
 // Whether the suspects agree on the letter, which is all that has to be named.
 pub fn is_settled(suspects: [Flaw]) -> Bool {
   claim result == every a in suspects {
@@ -69,20 +77,22 @@ proof fn one_more_weighing(plea: Plea, suspects: [Flaw], earlier: [Weighing], la
 // names has to bring that, and a view that's handed an inquiry has nothing to find in it.
 pub type Inquiry {
   pub readonly plea: Plea,
+  // On a new try, this is the last try's false letter, which he's been told won't be false again.
+  pub readonly ruled_out: Letter?,
   pub readonly weighings: List<Weighing>,
   pub readonly suspects: List<Flaw>,
 }
   // A suspect is cleared exactly when it would have moved the beam another way.
-  claim @suspects == left_after(@plea, @plea.suspects(), @weighings)
+  claim @suspects == left_after(@plea, @plea.suspects_except(@ruled_out), @weighings)
   claim @weighings.size <= @plea.allowed_weighings
   // Every weighing is of the baker's own words.
   claim every weighing in @weighings { weighing.load.size == @plea.words.size }
 
-pub fn Inquiry.new(plea: Plea) -> Inquiry {
-  claim result.plea == plea
-  claim result.weighings.is_empty() and result.suspects == plea.suspects()
+pub fn Inquiry.new(plea: Plea, ruled_out: Letter? = none) -> Inquiry {
+  claim result.plea == plea and result.ruled_out == ruled_out
+  claim result.weighings.is_empty() and result.suspects == plea.suspects_except(ruled_out)
 
-  Inquiry { plea, weighings: [], suspects: plea.suspects() }
+  Inquiry { plea, ruled_out, weighings: [], suspects: plea.suspects_except(ruled_out) }
 }
 
 pub fn Inquiry.weighings_left(self) -> Size {
@@ -91,7 +101,7 @@ pub fn Inquiry.weighings_left(self) -> Size {
   @plea.allowed_weighings - @weighings.size
 }
 
-// The letters that the weighings have shown to be true.
+// The letters that are known to be true.
 pub fn Inquiry.cleared(self) -> List<Letter> {
   claim every letter: Letter {
     result.has(letter)
@@ -135,7 +145,7 @@ pub fn Inquiry.refusal(self, load: [Place]) -> Refusal? {
 pub fn Inquiry.weigh(edit self, load: [Place], truth: Flaw) {
   spec is_refused = old @refusal(load) is not none
   spec true_tilt = tilt((old @plea).words, load, truth)
-  claim @plea == old @plea
+  claim @plea == old @plea and @ruled_out == old @ruled_out
   claim if is_refused { identical(self, old self) }
   claim if not is_refused {
     @weighings == old @weighings + [Weighing { load, tilt: true_tilt }]
@@ -151,7 +161,8 @@ pub fn Inquiry.weigh(edit self, load: [Place], truth: Flaw) {
 
   if @refusal(load) is not none { return }
   seen = tilt(@plea.words, load, truth)
-  proof one_more_weighing(@plea, @plea.suspects(), @weighings, Weighing { load, tilt: seen })
+  spec first_suspects = @plea.suspects_except(@ruled_out)
+  proof one_more_weighing(@plea, first_suspects, @weighings, Weighing { load, tilt: seen })
   @suspects = explaining(@plea.words, @suspects, load, seen)
   @weighings.push(Weighing { load, tilt: seen })
 }

@@ -60,6 +60,21 @@ fn Round.truth(self, baker: Baker) -> Flaw {
   false_letter(@seed, baker, @visit.apologies)
 }
 
+// The false letter that the latest apology at this stall has shown.
+fn Round.ruled_out(self, baker: Baker) -> Letter? {
+  require letters_in(baker.plea().words).size >= 2
+  claim (result is none) == (@visit.apologies == 0)
+  claim if @visit.apologies > 0 {
+    result == false_letter(@seed, baker, @visit.apologies - 1).letter
+  }
+
+  claim result != @truth(baker).letter
+
+  if @visit.apologies == 0 { return none }
+  proof a_mistake_changes_the_letter(@seed, baker, @visit.apologies - 1, @visit.apologies)
+  false_letter(@seed, baker, @visit.apologies - 1).letter
+}
+
 // Whether a load may be weighed after the `earlier` ones. The false letter has no say in that.
 spec fn is_allowed(plea: Plea, earlier: [Load], load: [Place]) -> Bool {
   earlier.size < plea.allowed_weighings
@@ -77,14 +92,21 @@ spec fn paid_for(plea: Plea, loads: [Load]) -> [Load] {
   if is_allowed(plea, earlier, latest) { earlier + [latest] } else { earlier }
 }
 
-fn replay(plea: Plea, loads: [Load], truth: Flaw) -> Inquiry {
-  claim result.plea == plea
+fn replay(plea: Plea, ruled_out: Letter?, loads: [Load], truth: Flaw) -> Inquiry {
+  claim result.plea == plea and result.ruled_out == ruled_out
   claim result.weighings.map(weighing => weighing.load) == paid_for(plea, loads)
   claim explains(truth, plea.words, result.weighings)
+  claim every flaw: Flaw {
+    result.suspects.has(flaw)
+      == (plea.suspects().has(flaw)
+        and flaw.letter != ruled_out
+        and explains(flaw, plea.words, result.weighings))
+  }
 
-  var inquiry = Inquiry(plea)
+  var inquiry = Inquiry(plea, ruled_out: ruled_out)
   for load in loads {
-    invariant inquiry.plea == plea and explains(truth, plea.words, inquiry.weighings)
+    invariant inquiry.plea == plea and inquiry.ruled_out == ruled_out
+    invariant explains(truth, plea.words, inquiry.weighings)
 
     inquiry.weigh(load, truth)
   }
@@ -96,13 +118,14 @@ fn Round.inquiry(self) -> Inquiry? {
   claim (result is none) == (@baker() is none)
   claim if result is some(inquiry) and @baker() is some(baker) {
     inquiry.plea == baker.plea()
+      and inquiry.ruled_out == @ruled_out(baker)
       and inquiry.weighings.map(weighing => weighing.load) == paid_for(baker.plea(), @visit.loads)
       and explains(@truth(baker), baker.plea().words, inquiry.weighings)
       and inquiry.suspects.has(@truth(baker))
   }
 
   baker = try @baker()
-  replay(baker.plea(), @visit.loads, @truth(baker))
+  replay(baker.plea(), @ruled_out(baker), @visit.loads, @truth(baker))
 }
 
 // The balance always tells the truth, and the false letter is never cleared.
@@ -176,11 +199,13 @@ pub fn Round.scene(self) -> Scene {
 }
 
 // Until a letter is named, the scene depends on the false letter only through the tilts that were
-// paid for. Two rounds with different seeds look the same for as long as those tilts agree.
+// paid for. Two rounds with different seeds look the same for as long as those tilts agree, unless
+// the apologies that began their tries showed different letters.
 pub proof fn keeps_the_secret(one: Round, other: Round, baker: Baker) {
   require one.catches == other.catches and one.visit == other.visit
   require one.baker() == baker and one.visit.named is none
   require one.inquiry() returns _ and other.inquiry() returns _
+  require one.ruled_out(baker) == other.ruled_out(baker)
   require every load in paid_for(baker.plea(), one.visit.loads) {
     tilt(baker.plea().words, load, one.truth(baker))
       == tilt(baker.plea().words, load, other.truth(baker))

@@ -35,6 +35,15 @@ test "every plea is solved in its weighings without luck, whichever letter is fa
   expect count_caught(Inquiry(plea), plea.suspects()) == plea.suspects().size
 }
 
+test "every plea is solved without luck after a mistake, whichever letter that showed" {
+  set_time_limit(300s)
+  plea = Baker.all[each(0..Baker.all.size)].plea()
+  for shown in letters_of(plea.suspects()) {
+    truths = plea.suspects().filter(flaw => flaw.letter != shown)
+    expect count_caught(Inquiry(plea, ruled_out: shown), truths) == truths.size
+  }
+}
+
 fn has_sure_load(said: Str, weighings: Size) -> Bool {
   plea = Plea { words: words_of(said), faults: [:hollow], allowed_weighings: weighings }
   sure_load(plea.words, plea.suspects(), weighings) is not none

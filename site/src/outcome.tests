@@ -87,6 +87,20 @@ test "an apology is still counted at the end" {
   expect tab.is_visible("0 of 7 proved by the balance, with 0 weighings and 1 apology.")
 }
 
+test "the weighings before an apology are still counted at the end" {
+  tab = walk_past(6)
+  weigh(tab, "no", "go")
+  weigh(tab, "one", "home")
+  name(tab, "O")
+  tab.click("Hear the plea again")
+  weigh(tab, "no", "go")
+  tab.reload()
+  name(tab, "{Char(answer_at(1, :umm_khalil, apologies: 1))}")
+  tab.click("Close the ledger")
+  expect tab.texts(css(".summary"))
+    == ["0 of 7 proved by the balance, with 3 weighings and 1 apology."]
+}
+
 test "the totals add up every stall's weighings and apologies" {
   tab = begin_morning_one()
   catches = [

@@ -55,3 +55,28 @@ test "a saved load that was never weighed isn't counted in the totals" {
   round.move_on()
   expect round.catches[0].weighings == 0
 }
+
+// How often the inspector presses Weigh, which may be more often than the stall allows.
+type Presses = Int where 0 <= it <= 6
+data Try { presses: Presses, is_right: Bool }
+
+test "the catches add up to every weighing and apology of the round" (seed: Int, tries: [Try; 9]) {
+  var round = Round { seed }, weighings = 0, apologies = 0
+  for attempt in tries[..] + List.filled(7, Try { presses: 1, is_right: true }) {
+    baker = round.baker() else break
+    for press in 0..attempt.presses {
+      var load = empty_load(baker.plea().words)
+      load[0] = :left
+      load[(press + 1) % load.size] = :right
+      round.weigh(load)
+    }
+
+    weighings += (round.inquiry() else panic("a stall has an inquiry")).weighings.size
+    if not attempt.is_right { apologies += 1 }
+    round.name(if attempt.is_right { round.answer() } else { 'Z' })
+    round.move_on()
+  }
+
+  expect round.catches.sum(caught => caught.weighings) == weighings
+  expect round.catches.sum(caught => caught.apologies) == apologies
+}

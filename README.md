@@ -60,7 +60,7 @@ don't rule out a panic.
 - **The verdict** is a mistake just when the letter is true, certain just when no other was left, and
   otherwise lucky. Until you move on, naming again or weighing again changes nothing.
 - **The right letter** lights one pane with that letter, and leads to the next stall. The round
-  keeps that letter, whether it was certain, that try's weighings and that stall's apologies. A
+  keeps that letter, whether it was certain, and all that stall's weighings and apologies. A
   wrong one adds an apology and empties the ledger. Neither changes an earlier catch.
 - **The secret.** The views draw a `Scene`. Until a letter is named, two rounds that differ only in
   their seed give the same scene, if they agree on the tilts that were paid for, and on the letter

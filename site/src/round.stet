@@ -13,6 +13,8 @@ pub data Catch is Json { letter: Letter, weighings: Size, is_certain: Bool, apol
 // What has happened so far at the stall where the inspector stands.
 pub data Visit is Json {
   apologies: Size = 0,
+  // Those of the tries that ended in an apology.
+  earlier_weighings: Size = 0,
   loads: List<Load> = [],
   crossed_out: List<Letter> = [],
   named: Letter? = none,
@@ -275,31 +277,35 @@ pub fn Round.move_on(edit self) {
   claim @catches.size == old @catches.size + (if old @has_caught_here() { 1 } else { 0 })
   claim if before.finding() is none { identical(self, before) }
   claim if before.baker() is some(baker) and before.visit.named is some(named) {
+    weighings = before.visit.earlier_weighings + paid_for(baker.plea(), before.visit.loads).size
     if named == before.truth(baker).letter {
       @catches.last() is some(caught)
         and @catches == before.catches + [caught]
         and caught.letter == named
-        and caught.weighings == paid_for(baker.plea(), before.visit.loads).size
+        and caught.weighings == weighings
         and caught.is_certain == (before.finding()?.verdict == :certain)
         and caught.apologies == before.visit.apologies
         and @visit == Visit {}
     } else {
       @catches == before.catches
         and @visit.apologies == before.visit.apologies + 1
-        and @visit == Visit { apologies: @visit.apologies }
+        and @visit.earlier_weighings == weighings
+        and @visit
+          == Visit { apologies: @visit.apologies, earlier_weighings: @visit.earlier_weighings }
     }
   }
 
   finding = @finding() else return
   inquiry = @inquiry() else return
+  weighings = @visit.earlier_weighings + inquiry.weighings.size
   if finding.verdict == :mistaken {
-    @visit = Visit { apologies: @visit.apologies + 1 }
+    @visit = Visit { apologies: @visit.apologies + 1, earlier_weighings: weighings }
     return
   }
 
   caught = Catch {
     letter: finding.named,
-    weighings: inquiry.weighings.size,
+    weighings,
     is_certain: finding.verdict == :certain,
     apologies: @visit.apologies,
   }

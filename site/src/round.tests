@@ -46,7 +46,7 @@ test "a mistake lights nothing, and the stall begins again" {
   round.name(round.answer())
   expect round.finding()?.verdict == :mistaken and round.caught().size == 0
   round.move_on()
-  expect round == Round { seed: 1, visit: Visit { apologies: 1 } }
+  expect round == Round { seed: 1, visit: Visit { apologies: 1, earlier_weighings: 1 } }
 }
 
 test "a saved load that was never weighed isn't counted in the totals" {

@@ -134,6 +134,26 @@ test "a tab that slept on the first or last screen doesn't erase a newer round" 
   expect tab.is_visible("Morning no. 2")
 }
 
+test "a question that was left open doesn't erase the round that another tab has begun since" {
+  first = begin_morning_one()
+  second = open_tab("/")
+  first.click("Start over")
+  leave_round(second)
+  second.type("Morning no.", "2")
+  second.click("Begin the round")
+  weigh(second, "father", "never")
+  first.click("Leave it")
+  expect second.is_visible("Morning no. 2") and second.is_visible("4 weighings left")
+}
+
+test "Mute in a tab that slept through another's Mute leaves the sound off" {
+  tab = begin_morning_one()
+  tab.click("Unmute")
+  save(tab, Round { seed: 1 }, is_heard: false)
+  tab.click("Mute")
+  expect tab.is_visible("Unmute")
+}
+
 test "a damaged save leads to the first screen" {
   tab = begin_morning_one()
   tab.store(:local, "bakers-words", each("crumbs", `{"round":{"seed":1,"visit":{"named":7}}}`))

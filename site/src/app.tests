@@ -1,3 +1,4 @@
+import json
 import test_tabs { BrowserTab, css, open_tab, wait }
 import ./playing { begin_morning_one, load_pans, name, save, spelled, walk_past, weigh }
 import ./round { Round, Visit }
@@ -151,6 +152,29 @@ test "Mute in a tab that slept through another's Mute leaves the sound off" {
   tab.click("Unmute")
   save(tab, Round { seed: 1 }, is_heard: false)
   tab.click("Mute")
+  expect tab.is_visible("Unmute")
+}
+
+// All but the last press are made before the other tab's move, and the last one after it.
+test "no press that was meant for an older round undoes another tab's move" {
+  set_time_limit(120s)
+  tab = begin_morning_one()
+  load_pans(tab, "father", "never")
+  (steps, is_heard) = each(
+    ("Weigh", false),
+    ("Unmute; Mute", false),
+    ("Salim, your apprentice, helps; Cross out C", false),
+    ("Name the false letter; C; Name C", false),
+    ("Name the false letter; C; Name C; Walk on", false),
+    ("Start over; Leave it", false),
+    ("Start over; Leave it", true),
+  )
+  presses = steps.split_text("; ").list()
+  for press in presses[..presses.size - 1] { tab.click(press) }
+  newer = each(Round { seed: 2 }, Round { seed: 1, visit: Visit { apologies: 1 } })
+  save(tab, newer, is_heard: is_heard)
+  tab.click(presses[presses.size - 1])
+  expect tab.stored(:local, "bakers-words") is some(text) and text.contains(json.encode(newer))
   expect tab.is_visible("Unmute")
 }
 

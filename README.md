@@ -38,6 +38,7 @@ round is saved in the browser as you go. A morning's number is its seed, so frie
   paid for. The morning's number is the exception, since it's the seed.
 - A morning that's left blank is drawn at random, from 1 to 99999.
 - Tabs share one round. If a tab has missed another's move, its next move only brings it up to date.
+  **Start over** erases nothing if another tab has played since it asked.
 
 ## What's proved
 

@@ -52,7 +52,7 @@ view TopBar(morning: Int) {
     <button
       class="ghost small"
       aria-label={if game.has_sound { "Mute" } else { "Unmute" }}
-      on.click={game.toggle_sound()}
+      on.click={game.set_sound(not game.has_sound)}
     >
       <Icon name={if game.has_sound { icons.volume_2 } else { icons.volume_x }}/>
     </button>
@@ -63,6 +63,7 @@ view TopBar(morning: Int) {
 }
 
 fn start_over() {
+  asked_about = (game.morning_number, game.scene)
   is_sure = await dialog.confirm(
     "Leave this round?",
     detail: "The window will go dark again.",
@@ -70,5 +71,7 @@ fn start_over() {
     decline: "Stay",
     is_destructive: true,
   )
-  if is_sure { game.abandon() }
+
+  // Another tab may have played on, or begun a new round, while the question was open.
+  if is_sure and (game.morning_number, game.scene) == asked_about { game.abandon() }
 }

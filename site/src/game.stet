@@ -17,7 +17,7 @@ pub live morning_number = @saved.value.round?.seed
 pub live has_apprentice = @saved.value.has_apprentice
 pub live has_sound = @saved.value.has_sound
 
-pub fn toggle_sound() { @saved.change(it => it.has_sound = not it.has_sound) }
+pub fn set_sound(is_on: Bool) { @saved.change(it => it.has_sound = is_on) }
 
 pub fn set_apprentice(is_helping: Bool) { @saved.change(it => it.has_apprentice = is_helping) }
 

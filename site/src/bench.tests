@@ -91,6 +91,19 @@ test "a drag that's called off, or ends where it began, moves nothing" {
   expect tab.count(css(".pan .glass, .held")) == 0
 }
 
+test "a drag that's called off over its own strip isn't taken for a tap" {
+  set_time_limit(120s)
+  tab = begin_morning_one()
+  wait(3s)
+  tab.point_at(strip("never"), 10.0, 10.0)
+  tab.pointer_down()
+  tab.point_at(strip("never"), 50.0, 10.0)
+  expect spelled(tab, ".held") == ["NEVER"]
+  tab.press("escape")
+  tab.pointer_up()
+  expect tab.count(css(".pan .glass, .held")) == 0
+}
+
 test "a finger's two taps reach the right pan" {
   set_time_limit(120s)
   tab = begin_morning_one()
@@ -112,6 +125,20 @@ fn lift(tab: BrowserTab, target: Str) {
   tab.finger_down(target, 8.0, 8.0)
   wait(1s)
   expect tab.count(css(".held")) == 1
+}
+
+test "two slow taps, which each lift the strip, reach the right pan" {
+  set_time_limit(120s)
+  tab = begin_on_phone()
+  for _ in 0..2 {
+    tab.finger_down(strip("never"), 8.0, 8.0)
+    wait(400ms)
+    expect spelled(tab, ".held") == ["NEVER"]
+    tab.finger_up()
+    wait(1s)
+  }
+
+  expect spelled(tab, ".pan-right .glass") == ["NEVER"]
 }
 
 test "a finger drags a word to a pan, across to the other, and back, without scrolling" {

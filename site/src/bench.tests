@@ -179,3 +179,49 @@ test "a finger that swipes across a strip scrolls the page, and moves nothing" {
   expect tab.count(css(".pan .glass, .held")) == 0
   expect tab.bounding_box(css(".scales")).y < top
 }
+
+type Gesture = click | tap | slow_tap | unsteady_tap | drag_called_off | drag_and_return
+
+fn make(tab: BrowserTab, gesture: Gesture, target: Str) {
+  match gesture {
+    :click => tab.click(target)
+    :tap => tab.tap(target)
+    :slow_tap | :unsteady_tap => {
+      tab.finger_down(target, 8.0, 8.0)
+      wait(400ms)
+      if gesture == :unsteady_tap { tab.finger_move(target, 14.0, 11.0) }
+      tab.finger_up()
+    }
+    :drag_called_off | :drag_and_return => {
+      tab.point_at(target, 8.0, 8.0)
+      tab.pointer_down()
+      tab.point_at(target, 60.0, 8.0)
+      if gesture == :drag_called_off { tab.press("escape") } else { tab.point_at(target, 8.0, 8.0) }
+      tab.pointer_up()
+    }
+  }
+}
+
+fn place_of_never(tab: BrowserTab) -> Text {
+  tab.texts(css(".strip:has([aria-label=never]) .whereabouts")).first() else "counter"
+}
+
+test "wherever a word is, any tap moves it one step, and a drag that goes nowhere leaves it" {
+  set_time_limit(300s)
+  gesture = Gesture.all[each(0..Gesture.all.size)]
+  is_tap = gesture is not :drag_called_off | :drag_and_return
+  tab = begin_morning_one()
+  wait(3s)
+  for (key, target, after_tap) in [
+    ("down", strip("never"), "left"),
+    ("left", strip("never"), "right"),
+    ("right", strip("never"), "counter"),
+    ("left", css(".heap button"), "counter"),
+  ] {
+    tab.press_in(strip("never"), key)
+    wait(1s)
+    before = place_of_never(tab)
+    make(tab, gesture, target)
+    expect place_of_never(tab) == if is_tap { after_tap } else { before }
+  }
+}

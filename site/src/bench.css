@@ -17,7 +17,7 @@
 .bench:has(.held) :global(.pan svg) { filter: drop-shadow(0 0 0.6rem var(--brass)) }
 
 /* Otherwise a drag that ends on its own strip would also count as a tap. */
-.bench:has(.held) :global(button) { pointer-events: none }
+.dragging :global(button) { pointer-events: none }
 
 .token {
   width: 0.85rem;

@@ -5,20 +5,23 @@ import ./apprentice { Forecast }
 import ./balance { Load, Place, empty_load }
 import ./counter { Counter, Move }
 import ./game
-import ./glass { Glass }
+import ./glass { Glass, Grip }
 import ./inquiry { Inquiry }
 import ./phrases { beam_report }
 import ./scales { Scales }
 import ./sound
 import ./words { Letter }
 
+// A browser still takes a touch for a tap if the finger strays by about this many pixels.
+const tap_reach = 16.0
+
 pub view Bench(inquiry: Inquiry, cleared: [Letter], edit load: Load) {
   live words = inquiry.plea.words
   live reading = inquiry.reading(@load)
 
-  // The position of the word that's being dragged.
-  var held: Int? = none
-  live drag = dragging.drag<Int>(
+  // The word that's being dragged.
+  var held: Grip? = none
+  live drag = dragging.drag<Grip>(
     on.lift: @held = value,
     on.follow: {},
     on.drop: put_down(),
@@ -38,8 +41,11 @@ pub view Bench(inquiry: Inquiry, cleared: [Letter], edit load: Load) {
   }
 
   fn put_down() {
-    position = @held.take() else return
-    put(Move { position, to: place_under(@drag.pointer) })
+    grip = @held.take() else return
+
+    // A slow tap lifts the strip too, and it's the click that follows which moves it.
+    if is_where_it_began(grip, @drag.pointer) { return }
+    put(Move { position: grip.position, to: place_under(@drag.pointer) })
   }
 
   fn weigh() {
@@ -53,6 +59,7 @@ pub view Bench(inquiry: Inquiry, cleared: [Letter], edit load: Load) {
 
   <section
     class="bench"
+    class.dragging={@drag.is_lifted}
     aria-label="The balance"
     on.touchmove={if @drag.is_lifted { event.prevent_default() }}
   >
@@ -61,7 +68,7 @@ pub view Bench(inquiry: Inquiry, cleared: [Letter], edit load: Load) {
       load={@load}
       reading={@reading}
       cleared={cleared}
-      on.grip={@drag.begin(value.position, value.handle)}
+      on.grip={@drag.begin(value, value.press.handle)}
       on.take_off={put(Move { position: value, to: :counter })}
     />
     <Counter
@@ -69,9 +76,9 @@ pub view Bench(inquiry: Inquiry, cleared: [Letter], edit load: Load) {
       load={@load}
       cleared={cleared}
       on.move={put(value)}
-      on.grip={@drag.begin(value.position, value.handle)}
+      on.grip={@drag.begin(value, value.press.handle)}
     />
-    if @held is some(position) {
+    if @held?.position is some(position) {
       <div class="held" style.left="{@drag.pointer.x}px" style.top="{@drag.pointer.y}px">
         <Glass word={@words[position]} position={position} cleared={cleared}/>
       </div>
@@ -96,6 +103,10 @@ pub view Bench(inquiry: Inquiry, cleared: [Letter], edit load: Load) {
       </button>
     </div>
   </section>
+}
+
+fn is_where_it_began(grip: Grip, pointer: Point) -> Bool {
+  max((pointer.x - grip.press.client_x).abs(), (pointer.y - grip.press.client_y).abs()) <= tap_reach
 }
 
 // A word that's dropped anywhere but on a pan goes back to the counter.

@@ -20,7 +20,7 @@ pub view Counter(words: [Text], load: Load, cleared: [Letter], on.move: Move, on
         class="plain strip"
         class.away={place != :counter}
         style.--order={position}
-        on.pointerdown={on.grip(Grip { position, handle: event.handle })}
+        on.pointerdown={on.grip(Grip { position, press: event })}
         on.click={on.move(Move { position, to: after_tap(place) })}
         on.keydown.left.prevent={on.move(Move { position, to: :left })}
         on.keydown.right.prevent={on.move(Move { position, to: :right })}

@@ -2,7 +2,7 @@
 import ./words { Letter }
 
 // A press on a strip, which may turn into a drag.
-pub data Grip { position: Int, handle: EventHandle }
+pub data Grip { position: Int, press: PointerEvent }
 
 const hues = [80, 200, 15, 155, 300, 50, 250, 340, 125]
 

@@ -99,7 +99,7 @@ view Pan(
         <button
           class="plain"
           aria-label="Take off {words[at].lower_ascii()}"
-          on.pointerdown={on.grip(Grip { position: at, handle: event.handle })}
+          on.pointerdown={on.grip(Grip { position: at, press: event })}
           on.click={on.take_off(at)}
         >
           <Glass word={words[at]} position={at} cleared={cleared}/>

@@ -55,6 +55,13 @@ test "changing the load pins the beam, and a load that's been weighed isn't paid
   expect tab.is_visible("4 weighings left") and tab.count(css(".token.spent")) == 1
 }
 
+test "clearing the pans by keyboard leads back to the words" {
+  tab = begin_morning_one()
+  weigh(tab, "father", "never")
+  tab.press_in("Clear the pans", "enter")
+  expect tab.is_focused(strip("my"))
+}
+
 test "the weighings run out, and a reload doesn't bring them back" {
   tab = begin_morning_one()
   for word in ["my", "me", "and", "had", "see"] { weigh(tab, word, "how") }

@@ -85,6 +85,25 @@ test "reading the rules leaves the pans as they were" {
   expect spelled(tab, ".forecast dd")[1] == "AFHT"
 }
 
+test "whichever button the keyboard presses, something has the focus afterward" {
+  set_time_limit(300s)
+  tab = walk_past(6)
+
+  // This moves the test to Chromium, where a button that's disabled loses the focus.
+  tab.set_reduced_motion(true)
+  load_pans(tab, "no", "one")
+  for button in [
+    "Take off one", "Let Salim load the pans", "Weigh", "Clear the pans", "Unmute", "Mute", "Rules",
+    "Back to the market", "Start over", "Stay", "Name the false letter", "Not yet",
+    "Name the false letter", "N", "Name N", "Close the ledger", "Walk another morning",
+    "Begin the round", "Start over", "Leave it",
+  ] {
+    tab.press_in(button, "enter")
+    wait(1s)
+    expect (button, tab.count(css(".market :focus"))) == (button, 1)
+  }
+}
+
 test "the page remembers whether it's muted" {
   tab = begin_morning_one()
   tab.reload()

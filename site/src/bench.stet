@@ -57,6 +57,13 @@ pub view Bench(inquiry: Inquiry, cleared: [Letter], edit load: Load) {
     Window.scroll_into_view("scales")
   }
 
+  fn clear_pans() {
+    @load = empty_load(@words)
+
+    // This button is now disabled too.
+    Window.focus("strip-0")
+  }
+
   <section
     class="bench"
     class.dragging={@drag.is_lifted}
@@ -91,11 +98,7 @@ pub view Bench(inquiry: Inquiry, cleared: [Letter], edit load: Load) {
         </p>
         <Tokens left={inquiry.weighings_left()} allowed={inquiry.plea.allowed_weighings}/>
       </div>
-      <button
-        id="clear-pans"
-        disabled={@load == empty_load(@words)}
-        on.click={@load = empty_load(@words)}
-      >
+      <button id="clear-pans" disabled={@load == empty_load(@words)} on.click={clear_pans()}>
         "Clear the pans"
       </button>
       <button class="primary" disabled={inquiry.refusal(@load) is not none} on.click={weigh()}>

@@ -17,6 +17,7 @@ pub view Counter(words: [Text], load: Load, cleared: [Letter], on.move: Move, on
     for position, word in words key position {
       place = load[position]
       <button
+        id="strip-{position}"
         class="plain strip"
         class.away={place != :counter}
         style.--order={position}

@@ -10,7 +10,7 @@ pub view Title() {
     <CityWindow caught={[]}/>
     <div class="tale">
       <p class="eyebrow">"Baghdad, an hour before dawn"</p>
-      <h1 aria-label="Weigh the Baker’s Words">
+      <h1 aria-label="Weigh the Baker’s Words" tabindex="-1" autofocus>
         for position, word in ["WEIGH", "THE", "BAKER’S", "WORDS"] key position {
           <Glass word={word} position={position}/>
         }

@@ -40,6 +40,14 @@ test "after a wasted weighing, Salim admits that he has no sure way" {
   expect not tab.is_visible("Let Salim load the pans")
 }
 
+test "Salim doesn't ask one weighing to tell seven letters apart" {
+  tab = walk_past(5)
+  weigh(tab, "here rest", "eat")
+  expect tab.texts(css(".advice")) == [
+    "“7 letters could still be false. That is too many for the weighings left, so we may need luck.”",
+  ]
+}
+
 test "an inspector who walks alone gets no help, until he calls Salim" {
   tab = open_tab("/")
   tab.click("Bring Salim, your apprentice, to keep track of the letters")

@@ -44,6 +44,8 @@ pub fn advice(inquiry: Inquiry) -> Text {
 
   aim = match inquiry.weighings_left() {
     0 => "With no weighings left, you will have to guess."
+    left if letters.size > 3.pow(left) =>
+      "That is too many for the weighings left, so we may need luck."
     1 => "The last weighing must send each a different way."
     else => "Look for words that split them three ways, as evenly as you can."
   }

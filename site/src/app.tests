@@ -206,12 +206,16 @@ test "a damaged save leads to the first screen" {
   expect tab.is_visible("Yusuf")
 }
 
-test "a round goes on when it can't be saved" {
+test "a round goes on when it can't be saved, and is all saved once it can be" {
   tab = begin_morning_one()
   tab.set_storage_full(true)
   weigh(tab, "father", "never")
   weigh(tab, "they", "come")
   expect tab.is_visible("3 weighings left")
+  tab.set_storage_full(false)
+  weigh(tab, "my", "me")
+  tab.reload()
+  expect tab.is_visible("2 weighings left")
 }
 
 test "a saved load of words that weren't said is never weighed" {

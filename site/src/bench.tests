@@ -68,7 +68,7 @@ test "the weighings run out, and a reload doesn't bring them back" {
   tab.reload()
   load_pans(tab, "father", "never")
   expect tab.is_visible("0 weighings left") and tab.is_disabled("Weigh")
-  expect drawn_tilt(tab) == "pinned"
+  expect drawn_tilt(tab) == "pinned" and tab.is_visible("No weighings are left. Name the letter.")
 }
 
 test "a word can be dragged to a pan, across to the other, and back to the counter" {

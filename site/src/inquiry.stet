@@ -134,6 +134,9 @@ pub fn Inquiry.refusal(self, load: [Place]) -> Refusal? {
       and load.has(:right)
       and every weighing in @weighings { weighing.load != load })
 
+  // The player is never told that the weighings have run out while one is left.
+  claim if result == :none_left { @weighings.size == @plea.allowed_weighings }
+
   if load.size != @plea.words.size { return :wrong_words }
   if @reading(load) is not none { return :already_weighed }
   if @weighings_left() == 0 { return :none_left }

@@ -188,6 +188,7 @@ fn Round.caught(self) -> List<Letter> {
 pub fn Round.scene(self) -> Scene {
   claim result.baker == @baker() and result.inquiry == @inquiry() and result.finding == @finding()
   claim result.caught == @caught() and result.catches == @catches
+  claim result.apologies == @visit.apologies and result.crossed_out == @visit.crossed_out
 
   Scene {
     baker: @baker(),

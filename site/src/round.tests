@@ -15,10 +15,24 @@ test "any seed picks a suspect, and another after a mistake" (seed: Int, baker: 
   expect false_letter(seed, baker, Int(tries) + 1) != first
 }
 
-test "every letter of a plea is picked by some seed" {
-  var picked = Set<Letter>()
-  for seed in 0..200 { picked.add(false_letter(seed, :yusuf, 0).letter) }
-  expect picked.size == 19
+test "every letter of every plea is picked by some seed" {
+  for baker in Baker.all {
+    var picked = Set<Letter>()
+    for seed in 0..200 { picked.add(answer_at(seed, baker)) }
+    expect picked.size == [19, 22, 14, 16, 12, 7, 9][Int(baker)]
+  }
+}
+
+test "the letter that a mistake shows says nothing of the next, except that it's another" {
+  for baker in Baker.all {
+    var pairs = Set<(Letter, Letter)>()
+    for seed in 1..=6000 {
+      pairs.add((answer_at(seed, baker), answer_at(seed, baker, apologies: 1)))
+    }
+
+    letters = letters_in(baker.plea().words).size
+    expect pairs.size == letters * (letters - 1)
+  }
 }
 
 test "each catch lights one pane, and seven end the round" (seed: Int) {

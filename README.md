@@ -12,6 +12,19 @@ in Chromium.
     stet prove          # proves the claims
     stet release        # writes the site to site/dist
 
+## Questions for the owner
+
+- **Should swapping the pans be free?** "Never" against "father" costs a weighing even after
+  "father" against "never," and so does using the other "I." Neither can teach anything.
+- **Should a morning's number be able to spoil it?** Starting the same morning over gives the same
+  letters, and whoever copies the shuffle or edits the save can claim a perfect round. That's the
+  price of sharing mornings with no server.
+- **Should Farrukh get three weighings?** The brief says that the tight-lipped are the hardest, but
+  he has one to spare, and Ishaq, who says more, has none.
+- **Should Salim search longer?** He answers in about a quarter of a second, and very rarely sees
+  no sure way where there is one. A fuller search found 3 such positions in about 40,000, all at
+  Farrukh's last weighing. In one, the suspects are a heavy G, a heavy N, and O either way.
+
 ## How to play
 
 Tap a word once for the left pan, twice for the right, and a third time to put it back. You can also
@@ -62,7 +75,8 @@ don't rule out a panic.
   otherwise lucky. Until you move on, naming again or weighing again changes nothing.
 - **The right letter** lights one pane with that letter, and leads to the next stall. The round
   keeps that letter, whether it was certain, and all that stall's weighings and apologies. A
-  wrong one adds an apology and empties the ledger. Neither changes an earlier catch.
+  wrong one adds an apology and empties the ledger, whose weighings still count in the totals.
+  Neither changes an earlier catch.
 - **The secret.** The views draw a `Scene`. Until a letter is named, two rounds that differ only in
   their seed give the same scene, if they agree on the tilts that were paid for, and on the letter
   that a mistake has just shown.
@@ -86,14 +100,15 @@ Someone who copied the shuffle could work a letter out from that number.
   and compares the screens. At one it also compares tooltips, classes and styles, outside the pictures.
 - Saving and loading a round, and sharing one between tabs.
 - All that's drawn or pressed: the beam, the ledger, the slate, the forecast, the window, adding up
-  the last screen's totals, dragging by mouse and by finger, and quick and slow double clicks.
+  the last screen's totals, Salim's advice, dragging by mouse and by finger, slow taps, quick and
+  slow double clicks, and the keyboard's focus.
+- That every letter of every plea is some morning's false one.
 
 Two things are checked as the page runs: that a typed morning is in range, and that a save can be
 read. A damaged save leads to the first screen. The catches in a save that was edited by hand are
 believed.
 
-Salim's search is cut short to keep the page quick. After weighings of your own, he may see no sure
-way where there is one. The chimes are played in one test, but nothing checks how they sound.
+The chimes are played in one test, but nothing checks how they sound.
 
 ## The code
 

@@ -73,7 +73,6 @@ fn Round.ruled_out(self, baker: Baker) -> Letter? {
   claim result != @truth(baker).letter
 
   if @visit.apologies == 0 { return none }
-  proof a_mistake_changes_the_letter(@seed, baker, @visit.apologies - 1, @visit.apologies)
   false_letter(@seed, baker, @visit.apologies - 1).letter
 }
 

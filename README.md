@@ -22,7 +22,7 @@ in Chromium.
 - **Should Farrukh get three weighings?** The brief says that the tight-lipped are the hardest, but
   he has one to spare, and Ishaq, who says more, has none.
 - **Should Salim search longer?** He answers in about a quarter of a second, and very rarely sees
-  no sure way where there is one. A fuller search found 3 such positions in about 40,000, all at
+  no sure way where there is one. A fuller search found 2 such positions in a sample of 25,000, at
   Farrukh's last weighing. In one, the suspects are a heavy G, a heavy N, and O either way.
 
 ## How to play

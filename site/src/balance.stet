@@ -26,6 +26,19 @@ pub fn positions_on(load: [Place], place: Place) -> List<Int> {
   found
 }
 
+// The words on one pan, for the claims. A word is there once for each of its strips.
+spec fn heap_on(words: [Text], load: [Place], pan: Place) -> [Text] {
+  range_list(0, min(words.size, load.size)).filter(at => load[at] == pan).map(at => words[at])
+}
+
+// Whether two loads set the same words against each other, each as many times, on either side.
+pub spec fn is_repeat(words: [Text], load: [Place], earlier: [Place]) -> Bool {
+  (left, right) = (heap_on(words, load, :left), heap_on(words, load, :right))
+  (old_left, old_right) = (heap_on(words, earlier, :left), heap_on(words, earlier, :right))
+  (is_permutation(left, old_left) and is_permutation(right, old_right))
+    or (is_permutation(left, old_right) and is_permutation(right, old_left))
+}
+
 // This weighs a pan letter by letter, for the claims.
 pub spec fn true_weight(words: [Text], load: [Place], pan: Place, flaw: Flaw) -> Int {
   range_list(0, min(words.size, load.size)).sum(at => {

@@ -1,5 +1,5 @@
 // One stall's puzzle: a plea, the weighings made so far, and the suspects that they leave.
-import ./balance { Load, Place, Tilt, explaining, tilt }
+import ./balance { Load, Place, Tilt, explaining, is_repeat, tilt }
 import ./words { Fault, Flaw, Letter, is_said, letters_in }
 
 // All that the inspector knows on arriving. `faults` are the ways in which the letter may be false.
@@ -87,6 +87,12 @@ pub type Inquiry {
   claim @weighings.size <= @plea.allowed_weighings
   // Every weighing is of the baker's own words.
   claim every weighing in @weighings { weighing.load.size == @plea.words.size }
+  // No try pays twice for the same words against each other.
+  claim every later in 0..@weighings.size {
+    every earlier in 0..later {
+      not is_repeat(@plea.words, @weighings[later].load, @weighings[earlier].load)
+    }
+  }
 
 pub fn Inquiry.new(plea: Plea, ruled_out: Letter? = none) -> Inquiry {
   claim result.plea == plea and result.ruled_out == ruled_out
@@ -117,7 +123,15 @@ pub fn Inquiry.reading(self, load: [Place]) -> Tilt? {
     any weighing in @weighings { weighing.load == load and weighing.tilt == seen }
   }
 
-  claim (result is none) == every weighing in @weighings { weighing.load != load }
+  claim (result is none)
+    == every weighing in @weighings { not is_repeat(@plea.words, load, weighing.load) }
+
+  // A reading is true of any flaw that fits the tilts that were paid for, so it tells nothing new.
+  claim if result is some(seen) {
+    every flaw: Flaw {
+      if explains(flaw, @plea.words, @weighings) { seen == tilt(@plea.words, load, flaw) }
+    }
+  }
 
   for weighing in @weighings {
     if weighing.load == load { return weighing.tilt }

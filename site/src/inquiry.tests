@@ -41,3 +41,47 @@ test "a letter that may be false either way is suspected twice, and listed once"
   expect plea.suspects().size == 4
   expect letters_of(plea.suspects()) == spelling("NO")
 }
+
+// One word is said twice, and another has the same letters, so it always weighs as much.
+const alike_words = Plea {
+  words: words_of("Eat, sit, eat. Tea?"),
+  faults: [:hollow, :heavy],
+  allowed_weighings: 3,
+}
+
+// How many times each word is on each pan, whichever way round the pans are.
+fn tally(load: [Place]) -> List<List<Int>> {
+  [Place.left, Place.right]
+    .map(pan => ["EAT", "SIT", "TEA"].map(word => {
+      var times = 0
+      for at, place in load {
+        if place == pan and alike_words.words[at] == word { times += 1 }
+      }
+
+      times
+    }))
+    .sorted()
+}
+
+test "a load is paid for just when it's new, and every repeat shows its true tilt" (
+  loads: [[Place; 4]; 8],
+  pick: u8,
+) {
+  truth = alike_words.suspects()[Int(pick) % alike_words.suspects().size]
+  var inquiry = Inquiry(alike_words), paid = List<List<List<Int>>>()
+  for load in loads {
+    if paid.size < 3 and load.has(:left) and load.has(:right) and not paid.has(tally(load)) {
+      paid.push(tally(load))
+    }
+
+    inquiry.weigh(load, truth)
+    expect inquiry.weighings.map(weighing => tally(weighing.load)) == paid
+  }
+
+  // Each number's digits, in base three, are one of the 81 loads.
+  for number in 0..81 {
+    load = [1, 3, 9, 27].map(unit => Place.all[number / unit % 3])
+    true_tilt = tilt(alike_words.words, load, truth)
+    expect inquiry.reading(load) == if paid.has(tally(load)) { true_tilt } else { none }
+  }
+}

@@ -14,8 +14,6 @@ in Chromium.
 
 ## Questions for the owner
 
-- **Should swapping the pans be free?** "Never" against "father" costs a weighing even after
-  "father" against "never," and so does using the other "I." Neither can teach anything.
 - **Should a morning's number be able to spoil it?** Starting the same morning over gives the same
   letters, and whoever copies the shuffle or edits the save can claim a perfect round. That's the
   price of sharing mornings with no server.
@@ -43,7 +41,14 @@ round is saved in the browser as you go. A morning's number is its seed, so frie
 - Only the last baker's letter is heavy. At her stall and one before it, you aren't told which way
   the letter is false, so the page keeps her secret without lying.
 - A pan takes any number of the baker's words, and each pan needs one. A stall allows two to five
-  weighings. Putting the same strips back on the same pans shows the old reading for nothing.
+  weighings.
+- A repeat is free. That's a load of words which this try has already weighed against each other, on
+  either side, with either strip of a twice-said word. How many times a word is on a pan matters. A
+  repeat shows its tilt at once, for the pans as they stand, even with no weighings left. It can't
+  be paid for, and adds nothing to the ledger or the totals. Every other load costs a weighing,
+  however little it can teach.
+- A saved try that paid for a repeat gets that weighing back. A try is over once a letter is named,
+  and then it keeps its count.
 - A right guess lights the pane too, but is called lucky. A wrong letter costs an apology, and the
   stall begins again with a different false letter. The apology shows the old one, which counts as
   cleared for that next try.
@@ -65,10 +70,14 @@ don't rule out a panic.
 - **The false letter** is always one of those suspects. After a mistake it's a different letter, if
   the plea has two. That every plea does is only tested.
 - **The balance** tilts toward the pan whose letters weigh more, and is level just when they weigh
-  the same. Every reading that a round records or repeats is that true tilt, for the words of the
-  baker at that stall and the false letter of that try.
+  the same. Every reading that a round records or repeats is that true tilt, for the pans as they
+  stand, the words of the baker at that stall and the false letter of that try.
 - **A weighing** is recorded exactly when no letter has been named, a weighing is left, and the load
-  is new, is of this plea's words and has some on each pan. One that's refused changes nothing.
+  isn't a repeat, is of this plea's words and has some on each pan. One that's refused changes
+  nothing.
+- **A repeat.** No ledger has the same words against each other twice. A load has a reading exactly
+  when it repeats a line of the ledger. Every suspect that fits the ledger would give that reading,
+  so it tells nothing new.
 - **A letter is cleared** exactly when it was said, and none of its suspects would have given all the
   tilts so far. The false letter is never cleared, so naming the only one left is never a mistake.
 - **The verdict** is a mistake just when the letter is true, certain just when no other was left, and
@@ -76,7 +85,8 @@ don't rule out a panic.
 - **The right letter** lights one pane with that letter, and leads to the next stall. The round
   keeps that letter, whether it was certain, and all that stall's weighings and apologies. A
   wrong one adds an apology and empties the ledger, whose weighings still count in the totals.
-  Neither changes an earlier catch.
+  Neither changes an earlier catch. Naming a letter saves just the ledger's loads, and a try that's
+  over counts one weighing for each load that was saved.
 - **The secret.** The views draw a `Scene`. Until a letter is named, two rounds that differ only in
   their seed give the same scene, if they agree on the tilts that were paid for, and on the letter
   that a mistake has just shown.

@@ -61,14 +61,70 @@ pub fn compare(left: Int, right: Int) -> Tilt {
   if left > right { :left } else if left < right { :right } else { :level }
 }
 
+// What the beam would do, for the claims, even under a load that the code never weighs.
+pub spec fn true_tilt(words: [Text], load: [Place], flaw: Flaw) -> Tilt {
+  (left, right) = (true_weight(words, load, :left, flaw), true_weight(words, load, :right, flaw))
+  if left > right { :left } else if left < right { :right } else { :level }
+}
+
 pub fn tilt(words: [Text], load: [Place], flaw: Flaw) -> Tilt {
   spec left = true_weight(words, load, :left, flaw)
   spec right = true_weight(words, load, :right, flaw)
   claim (result == :left) == (left > right)
   claim (result == :level) == (left == right)
   claim (result == :right) == (left < right)
+  claim result == true_tilt(words, load, flaw)
 
   compare(pan_weight(words, load, :left, flaw), pan_weight(words, load, :right, flaw))
+}
+
+spec fn heap_weight(heap: [Text], flaw: Flaw) -> Int {
+  heap.sum(word => word.bytes.sum(letter => letter_weight(letter, flaw)))
+}
+
+fn words_on(words: [Text], load: [Place], pan: Place) -> List<Text> {
+  claim result == heap_on(words, load, pan)
+  claim every flaw: Flaw {
+    heap_weight(result, flaw) == true_weight(words, load, pan, flaw)
+  }
+
+  var found = List<Text>()
+  for at in 0..min(words.size, load.size) {
+    if load[at] == pan { found.push(words[at]) }
+  }
+
+  found
+}
+
+fn are_same_words(one: [Text], other: [Text]) -> Bool {
+  claim result == is_permutation(one, other)
+  claim if result {
+    every flaw: Flaw { heap_weight(one, flaw) == heap_weight(other, flaw) }
+  }
+
+  one.sorted() == other.sorted()
+}
+
+table swapped(tilt: Tilt) -> Tilt {
+  :left  => :right
+  :level => :level
+  :right => :left
+}
+
+// The tilt of a load that repeats an `earlier` one, under which the beam did what was `seen`.
+pub fn repeated_tilt(words: [Text], load: [Place], earlier: [Place], seen: Tilt) -> Tilt? {
+  claim (result is not none) == is_repeat(words, load, earlier)
+  claim if result is some(shown) {
+    every flaw: Flaw {
+      if seen == true_tilt(words, earlier, flaw) { shown == true_tilt(words, load, flaw) }
+    }
+  }
+
+  (left, right) = (words_on(words, load, :left), words_on(words, load, :right))
+  (old_left, old_right) = (words_on(words, earlier, :left), words_on(words, earlier, :right))
+  if are_same_words(left, old_left) and are_same_words(right, old_right) { return seen }
+  if are_same_words(left, old_right) and are_same_words(right, old_left) { return swapped(seen) }
+  none
 }
 
 // Returns the suspects that would make the beam do this.

@@ -24,6 +24,10 @@ pub view Help(on.close) {
         "A pan takes as many words as you like. Tap them, drag them, or use the keys ←, → and ↓. "
         "Nothing is spent until you press Weigh."
       </p>
+      <p>
+        "A repeat is free. Set the same words against each other again, on either side, "
+        "and the beam shows their tilt at once."
+      </p>
       <p>"Well chosen, your weighings are always enough to be sure of the letter."</p>
       <button class="primary" on.click={on.close()}>"Back to the market"</button>
     </div>

@@ -1,5 +1,5 @@
 // One stall's puzzle: a plea, the weighings made so far, and the suspects that they leave.
-import ./balance { Load, Place, Tilt, explaining, is_repeat, tilt }
+import ./balance { Load, Place, Tilt, explaining, is_repeat, repeated_tilt, tilt, true_tilt }
 import ./words { Fault, Flaw, Letter, is_said, letters_in }
 
 // All that the inspector knows on arriving. `faults` are the ways in which the letter may be false.
@@ -56,7 +56,7 @@ pub fn letters_of(suspects: [Flaw]) -> List<Letter> {
 
 // Whether the beam would have done all this, if `flaw` were the false letter.
 pub spec fn explains(flaw: Flaw, words: [Text], weighings: [Weighing]) -> Bool {
-  every weighing in weighings { weighing.tilt == tilt(words, weighing.load, flaw) }
+  every weighing in weighings { weighing.tilt == true_tilt(words, weighing.load, flaw) }
 }
 
 spec fn left_after(plea: Plea, suspects: [Flaw], weighings: [Weighing]) -> [Flaw] {
@@ -66,7 +66,7 @@ spec fn left_after(plea: Plea, suspects: [Flaw], weighings: [Weighing]) -> [Flaw
 proof fn one_more_weighing(plea: Plea, suspects: [Flaw], earlier: [Weighing], latest: Weighing) {
   claim left_after(plea, suspects, earlier + [latest])
     == left_after(plea, suspects, earlier)
-      .filter(flaw => tilt(plea.words, latest.load, flaw) == latest.tilt)
+      .filter(flaw => true_tilt(plea.words, latest.load, flaw) == latest.tilt)
 
   if suspects.last() is some(flaw) {
     one_more_weighing(plea, suspects[..suspects.size - 1], earlier, latest)
@@ -117,24 +117,20 @@ pub fn Inquiry.cleared(self) -> List<Letter> {
   letters_in(@plea.words).filter(letter => not @suspects.any(flaw => flaw.letter == letter))
 }
 
-// What the beam did under this load, if it has been weighed.
+// What the beam does under this load, if its words have been weighed against each other.
 pub fn Inquiry.reading(self, load: [Place]) -> Tilt? {
-  claim if result is some(seen) {
-    any weighing in @weighings { weighing.load == load and weighing.tilt == seen }
-  }
-
   claim (result is none)
     == every weighing in @weighings { not is_repeat(@plea.words, load, weighing.load) }
 
   // A reading is true of any flaw that fits the tilts that were paid for, so it tells nothing new.
   claim if result is some(seen) {
     every flaw: Flaw {
-      if explains(flaw, @plea.words, @weighings) { seen == tilt(@plea.words, load, flaw) }
+      if explains(flaw, @plea.words, @weighings) { seen == true_tilt(@plea.words, load, flaw) }
     }
   }
 
   for weighing in @weighings {
-    if weighing.load == load { return weighing.tilt }
+    if repeated_tilt(@plea.words, load, weighing.load, weighing.tilt) is some(seen) { return seen }
   }
 
   none
@@ -146,7 +142,7 @@ pub fn Inquiry.refusal(self, load: [Place]) -> Refusal? {
       and load.size == @plea.words.size
       and load.has(:left)
       and load.has(:right)
-      and every weighing in @weighings { weighing.load != load })
+      and every weighing in @weighings { not is_repeat(@plea.words, load, weighing.load) })
 
   // The player is never told that the weighings have run out while one is left.
   claim if result == :none_left { @weighings.size == @plea.allowed_weighings }
@@ -161,18 +157,17 @@ pub fn Inquiry.refusal(self, load: [Place]) -> Refusal? {
 // Makes a weighing, unless there's a reason to refuse it. One that's refused costs nothing.
 pub fn Inquiry.weigh(edit self, load: [Place], truth: Flaw) {
   spec is_refused = old @refusal(load) is not none
-  spec true_tilt = tilt((old @plea).words, load, truth)
+  spec shown = tilt((old @plea).words, load, truth)
   claim @plea == old @plea and @ruled_out == old @ruled_out
   claim if is_refused { identical(self, old self) }
   claim if not is_refused {
-    @weighings == old @weighings + [Weighing { load, tilt: true_tilt }]
+    @weighings == old @weighings + [Weighing { load, tilt: shown }]
   }
 
   // A suspect is cleared exactly when it would have moved the beam another way.
   claim if not is_refused {
     every flaw: Flaw {
-      @suspects.has(flaw)
-        == (old @suspects.has(flaw) and tilt(@plea.words, load, flaw) == true_tilt)
+      @suspects.has(flaw) == (old @suspects.has(flaw) and tilt(@plea.words, load, flaw) == shown)
     }
   }
 

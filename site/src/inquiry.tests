@@ -81,7 +81,7 @@ test "a load is paid for just when it's new, and every repeat shows its true til
   // Each number's digits, in base three, are one of the 81 loads.
   for number in 0..81 {
     load = [1, 3, 9, 27].map(unit => Place.all[number / unit % 3])
-    true_tilt = tilt(alike_words.words, load, truth)
-    expect inquiry.reading(load) == if paid.has(tally(load)) { true_tilt } else { none }
+    seen = tilt(alike_words.words, load, truth)
+    expect inquiry.reading(load) == if paid.has(tally(load)) { seen } else { none }
   }
 }

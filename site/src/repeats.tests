@@ -1,7 +1,7 @@
 // Loads the pans with words that have been weighed against each other already.
 import test_tabs { BrowserTab, css }
 import ./playing { begin_morning_one, drawn_tilt, load_pans, name, save, spelled, walk_past, weigh }
-import ./round { Catch, Round, Visit }
+import ./round { Catch, Round, Visit, answer_at }
 
 with test_tabs
 
@@ -105,4 +105,23 @@ test "a saved try that paid for a repeat gets that weighing back, to spend or to
   tab.reload()
   expect totals_after_dawud(tab)
     .contains(if spends_it { "2 weighings and" } else { "1 weighing and" })
+}
+
+test "a saved try that ended in a catch keeps its count" {
+  tab = reopen_at_dawud(Visit { ..paid_twice, named: 'I' })
+  expect totals_after_dawud(tab)
+    == "0 of 7 proved by the balance, with 2 weighings and 0 apologies."
+}
+
+test "a saved try that ended in a mistake keeps its count" {
+  tab = reopen_at_dawud(Visit { ..paid_twice, named: 'S' })
+  tab.click("Hear the plea again")
+  name(tab, "{Char(answer_at(1, :dawud, apologies: 1))}")
+  expect totals_after_dawud(tab) == "0 of 7 proved by the balance, with 2 weighings and 1 apology."
+}
+
+test "the rules say that a repeat is free" {
+  tab = begin_morning_one()
+  tab.click("Rules")
+  expect tab.has_text(css("dialog"), "A repeat is free.")
 }

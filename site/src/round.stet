@@ -3,7 +3,7 @@
 import json { Json }
 import random
 import ./bakers { Baker }
-import ./balance { Load, Place, tilt }
+import ./balance { Load, Place, is_repeat, true_tilt }
 import ./inquiry { Finding, Inquiry, Plea, explains }
 import ./scene { Scene }
 import ./words { Flaw, Letter, letters_in }
@@ -15,6 +15,7 @@ pub data Visit is Json {
   apologies: Size = 0,
   // Those of the tries that ended in an apology.
   earlier_weighings: Size = 0,
+  // Once a letter is named, each of these counts as a weighing.
   loads: List<Load> = [],
   crossed_out: List<Letter> = [],
   named: Letter? = none,
@@ -82,15 +83,21 @@ spec fn is_allowed(plea: Plea, earlier: [Load], load: [Place]) -> Bool {
     and load.size == plea.words.size
     and load.has(:left)
     and load.has(:right)
-    and every other in earlier { other != load }
+    and every other in earlier { not is_repeat(plea.words, load, other) }
 }
 
-// The loads that cost a weighing. A save that was edited, or made for an older plea, may have
-// others.
+// The loads that cost a weighing. A save may have others, if it was edited, or made for an older
+// plea, or by an older page that charged for repeats.
 spec fn paid_for(plea: Plea, loads: [Load]) -> [Load] {
   latest = loads.last() else return []
   earlier = paid_for(plea, loads[..loads.size - 1])
   if is_allowed(plea, earlier, latest) { earlier + [latest] } else { earlier }
+}
+
+proof fn paid_loads_stay_paid(plea: Plea, loads: [Load]) {
+  claim paid_for(plea, paid_for(plea, loads)) == paid_for(plea, loads)
+
+  if loads.size > 0 { paid_loads_stay_paid(plea, loads[..loads.size - 1]) }
 }
 
 fn replay(plea: Plea, ruled_out: Letter?, loads: [Load], truth: Flaw) -> Inquiry {
@@ -133,7 +140,7 @@ fn Round.inquiry(self) -> Inquiry? {
 pub proof fn nothing_misleads(round: Round, baker: Baker, inquiry: Inquiry, load: Load) {
   require round.baker() == baker and round.inquiry() == inquiry
   claim if inquiry.reading(load) is some(seen) {
-    seen == tilt(baker.plea().words, load, round.truth(baker))
+    seen == true_tilt(baker.plea().words, load, round.truth(baker))
   }
 
   claim not inquiry.cleared().has(round.truth(baker).letter)
@@ -209,8 +216,8 @@ pub proof fn keeps_the_secret(one: Round, other: Round, baker: Baker) {
   require one.inquiry() returns _ and other.inquiry() returns _
   require one.ruled_out(baker) == other.ruled_out(baker)
   require every load in paid_for(baker.plea(), one.visit.loads) {
-    tilt(baker.plea().words, load, one.truth(baker))
-      == tilt(baker.plea().words, load, other.truth(baker))
+    true_tilt(baker.plea().words, load, one.truth(baker))
+      == true_tilt(baker.plea().words, load, other.truth(baker))
   }
 
   claim identical(one.scene(), other.scene())
@@ -260,14 +267,32 @@ pub fn Round.toggle_crossed_out(edit self, letter: Letter) {
   }
 }
 
+// Ends the try, and settles which weighings it has paid for.
 pub fn Round.name(edit self, letter: Letter) {
   // A letter that has been named can't be taken back.
   claim if old @visit.named is not none { identical(self, old self) }
   claim if old @visit.named is none {
-    identical(self, Round { ..old self, visit: Visit { ..old @visit, named: letter } })
+    identical(self, Round {
+      ..old self,
+      visit: Visit { ..old @visit, loads: @visit.loads, named: letter },
+    })
   }
 
-  if @visit.named is none { @visit.named = letter }
+  // The ledger is as it was, and its loads are all that's kept.
+  claim if old @visit.named is none and @baker() is some(baker) {
+    paid = paid_for(baker.plea(), old @visit.loads)
+    @visit.loads == paid and paid_for(baker.plea(), @visit.loads) == paid
+  } else {
+    @visit.loads == old @visit.loads
+  }
+
+  if @visit.named is not none { return }
+  if @inquiry() is some(inquiry) {
+    proof paid_loads_stay_paid(inquiry.plea, @visit.loads)
+    @visit.loads = inquiry.weighings.map(weighing => weighing.load)
+  }
+
+  @visit.named = letter
 }
 
 // Goes on to the next stall after a catch, or begins this one again after a mistake.
@@ -277,7 +302,7 @@ pub fn Round.move_on(edit self) {
   claim @catches.size == old @catches.size + (if old @has_caught_here() { 1 } else { 0 })
   claim if before.finding() is none { identical(self, before) }
   claim if before.baker() is some(baker) and before.visit.named is some(named) {
-    weighings = before.visit.earlier_weighings + paid_for(baker.plea(), before.visit.loads).size
+    weighings = before.visit.earlier_weighings + before.visit.loads.size
     if named == before.truth(baker).letter {
       @catches.last() is some(caught)
         and @catches == before.catches + [caught]
@@ -296,8 +321,7 @@ pub fn Round.move_on(edit self) {
   }
 
   finding = @finding() else return
-  inquiry = @inquiry() else return
-  weighings = @visit.earlier_weighings + inquiry.weighings.size
+  weighings = @visit.earlier_weighings + @visit.loads.size
   if finding.verdict == :mistaken {
     @visit = Visit { apologies: @visit.apologies + 1, earlier_weighings: weighings }
     return

@@ -1,5 +1,6 @@
 import test_tabs { BrowserTab, css, open_tab }
-import ./playing { load_pans, spelled, walk_past, weigh }
+import ./playing { begin_morning_one, drawn_tilt, load_pans, save, spelled, walk_past, weigh }
+import ./round { Catch, Round }
 
 with test_tabs
 
@@ -46,6 +47,35 @@ test "Salim doesn't ask one weighing to tell seven letters apart" {
   expect tab.texts(css(".advice")) == [
     "“7 letters could still be false. That is too many for the weighings left, so we may need luck.”",
   ]
+}
+
+const no_way_for_three = "“3 letters could still be false. I can’t see a sure way from here.”"
+
+test "Salim says unasked that he can't tell M, N and T apart in one weighing" {
+  tab = walk_past(6)
+  weigh(tab, "no", "one")
+  expect drawn_tilt(tab) == "right"
+  weigh(tab, "goes", "here")
+  expect drawn_tilt(tab) == "level" and standing(tab) == "M○●N○●T○●"
+  expect tab.texts(css(".advice")) == [no_way_for_three]
+}
+
+test "Salim says unasked that he can't tell E, H and R apart in one weighing" {
+  earlier = Catch { letter: 'A', weighings: 0, is_certain: false, apologies: 0 }
+  tab = begin_morning_one()
+  save(tab, Round { seed: 2, catches: List.filled(5, earlier) })
+  weigh(tab, "here", "eat")
+  expect drawn_tilt(tab) == "level" and standing(tab) == "EHR"
+  expect tab.texts(css(".advice")) == [no_way_for_three]
+}
+
+test "Salim asks for a last weighing that he can make, and his button loads it" {
+  tab = walk_past(5)
+  weigh(tab, "sit", "eat")
+  expect tab.texts(css(".advice"))
+    == ["“2 letters could still be false. The last weighing must send each a different way.”"]
+  tab.click("Let Salim load the pans")
+  expect spelled(tab, ".forecast dd").sorted() == ["I", "S", "none"] and tab.is_enabled("Weigh")
 }
 
 test "an inspector who walks alone gets no help, until he calls Salim" {

@@ -1,7 +1,7 @@
 // The sentences in which the page reports on an inquiry.
 import ./bakers { Baker }
-import ./balance { Place, Tilt }
-import ./inquiry { Inquiry, letters_of }
+import ./balance { Load, Place, Tilt, true_tilt }
+import ./inquiry { Inquiry, is_settled, letters_of }
 import ./words { Fault }
 
 pub table tilt_phrase(tilt: Tilt) -> Str {
@@ -34,6 +34,34 @@ pub table forecast_heading(tilt: Tilt) -> Str {
   :right => "If the right sinks, suspect"
 }
 
+const send_each_apart = "The last weighing must send each a different way."
+
+// Whether no two of the letters that are left could tilt the beam the same way.
+spec fn sends_apart(inquiry: Inquiry, load: [Place]) -> Bool {
+  words = inquiry.plea.words
+  every a in inquiry.suspects {
+    every b in inquiry.suspects {
+      a.letter == b.letter or true_tilt(words, load, a) != true_tilt(words, load, b)
+    }
+  }
+}
+
+// What Salim says to aim for, while several letters are left.
+fn aim(inquiry: Inquiry) -> Str {
+  // When he asks for such a weighing, there is one, and the balance would take it.
+  claim if result == send_each_apart and not is_settled(inquiry.suspects) {
+    any load: Load { inquiry.refusal(load) is none and sends_apart(inquiry, load) }
+  }
+
+  match inquiry.weighings_left() {
+    0 => "With no weighings left, you will have to guess."
+    left if letters_of(inquiry.suspects).size > 3.pow(left) =>
+      "That is too many for the weighings left, so we may need luck."
+    1 => send_each_apart
+    else => "Look for words that split them three ways, as evenly as you can."
+  }
+}
+
 pub fn advice(inquiry: Inquiry) -> Text {
   letters = letters_of(inquiry.suspects)
   if letters is [only] { return "Only {Char(only)} is left. You can name it safely." }
@@ -42,13 +70,5 @@ pub fn advice(inquiry: Inquiry) -> Text {
       + "unless one of the six is hollow."
   }
 
-  aim = match inquiry.weighings_left() {
-    0 => "With no weighings left, you will have to guess."
-    left if letters.size > 3.pow(left) =>
-      "That is too many for the weighings left, so we may need luck."
-    1 => "The last weighing must send each a different way."
-    else => "Look for words that split them three ways, as evenly as you can."
-  }
-
-  "{letters.size} letters could still be false. {aim}"
+  "{letters.size} letters could still be false. {aim(inquiry)}"
 }

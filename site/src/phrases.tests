@@ -1,4 +1,5 @@
 import ./inquiry { Plea }
+import ./strategy { sure_load }
 
 test "Salim speaks of luck just when the beam hasn't enough ways to tell the letters apart" {
   for weighings, ways in [1, 3, 9, 27, 81, 243] {
@@ -13,4 +14,29 @@ test "Salim speaks of luck just when the beam hasn't enough ways to tell the let
       expect (said.contains("luck") or said.contains("guess")) == (letters > ways)
     }
   }
+}
+
+// Each load is of the last baker's seven words, of which Dawud takes the first four.
+test "Salim asks for a last weighing just when his button would load one" (
+  loads: [[Place; 7]; 6],
+  pick: u8,
+) {
+  plea = each(Baker.dawud, Baker.umm_khalil).plea()
+  truth = plea.suspects()[Int(pick) % plea.suspects().size]
+  var inquiry = Inquiry(plea)
+  for load in loads {
+    if inquiry.weighings_left() > 1 { inquiry.weigh(load[..plea.words.size], truth) }
+  }
+
+  letters = letters_of(inquiry.suspects).size
+  if inquiry.weighings_left() > 1 or letters == 1 { return }
+  expected = if sure_load(plea.words, inquiry.suspects, 1) is not none {
+    "The last weighing must send each a different way."
+  } else if letters > 3 {
+    "That is too many for the weighings left, so we may need luck."
+  } else {
+    "I can’t see a sure way from here."
+  }
+
+  expect advice(inquiry) == "{letters} letters could still be false. {expected}"
 }

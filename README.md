@@ -49,6 +49,9 @@ round is saved in the browser as you go. A morning's number is its seed, so frie
   however little it can teach.
 - A saved try that paid for a repeat gets that weighing back. A try is over once a letter is named,
   and then it keeps its count.
+- With one weighing left, Salim asks for one that sends each letter a different way only when his
+  button would load it. Otherwise he says that he can't see a sure way, or, of more than three
+  letters, that they're too many.
 - A right guess lights the pane too, but is called lucky. A wrong letter costs an apology, and the
   stall begins again with a different false letter. The apology shows the old one, which counts as
   cleared for that next try.
@@ -92,6 +95,9 @@ don't rule out a panic.
   that a mistake has just shown.
 - **A hint.** When Salim's search offers a load, the letter can still be found in the weighings
   that remain, whatever the beam does. That he finds one is only tested.
+- **His last weighing.** While several letters are left, if Salim asks for a weighing that sends
+  each a different way, there is one, and the balance would take it. That he asks whenever his
+  button would load one is only tested.
 - **A morning** that's typed is the seed, and a blank one is a draw from all 99999. That the form's
   value gets there, and that the seed is saved, is only tested.
 
@@ -110,8 +116,8 @@ Someone who copied the shuffle could work a letter out from that number.
   and compares the screens. At one it also compares tooltips, classes and styles, outside the pictures.
 - Saving and loading a round, and sharing one between tabs.
 - All that's drawn or pressed: the beam, the ledger, the slate, the forecast, the window, adding up
-  the last screen's totals, Salim's advice, dragging by mouse and by finger, slow taps, quick and
-  slow double clicks, and the keyboard's focus.
+  the last screen's totals, the rest of Salim's advice, dragging by mouse and by finger, slow taps,
+  quick and slow double clicks, and the keyboard's focus.
 - That every letter of every plea is some morning's false one.
 
 Two things are checked as the page runs: that a typed morning is in range, and that a save can be

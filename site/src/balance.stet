@@ -130,7 +130,7 @@ pub fn repeated_tilt(words: [Text], load: [Place], earlier: [Place], seen: Tilt)
 // Returns the suspects that would make the beam do this.
 pub fn explaining(words: [Text], suspects: [Flaw], load: [Place], seen: Tilt) -> List<Flaw> {
   claim every flaw: Flaw {
-    result.has(flaw) == (suspects.has(flaw) and tilt(words, load, flaw) == seen)
+    result.has(flaw) == (suspects.has(flaw) and true_tilt(words, load, flaw) == seen)
   }
 
   suspects.filter(flaw => tilt(words, load, flaw) == seen)

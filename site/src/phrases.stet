@@ -1,7 +1,8 @@
 // The sentences in which the page reports on an inquiry.
 import ./bakers { Baker }
-import ./balance { Load, Place, Tilt, true_tilt }
+import ./balance { Load, Place, Tilt }
 import ./inquiry { Inquiry, is_settled, letters_of }
+import ./strategy { sends_apart, sure_load }
 import ./words { Fault }
 
 pub table tilt_phrase(tilt: Tilt) -> Str {
@@ -36,28 +37,21 @@ pub table forecast_heading(tilt: Tilt) -> Str {
 
 const send_each_apart = "The last weighing must send each a different way."
 
-// Whether no two of the letters that are left could tilt the beam the same way.
-spec fn sends_apart(inquiry: Inquiry, load: [Place]) -> Bool {
-  words = inquiry.plea.words
-  every a in inquiry.suspects {
-    every b in inquiry.suspects {
-      a.letter == b.letter or true_tilt(words, load, a) != true_tilt(words, load, b)
-    }
-  }
-}
-
 // What Salim says to aim for, while several letters are left.
 fn aim(inquiry: Inquiry) -> Str {
   // When he asks for such a weighing, there is one, and the balance would take it.
   claim if result == send_each_apart and not is_settled(inquiry.suspects) {
-    any load: Load { inquiry.refusal(load) is none and sends_apart(inquiry, load) }
+    any load: Load {
+      inquiry.refusal(load) is none and sends_apart(inquiry.plea.words, inquiry.suspects, load)
+    }
   }
 
   match inquiry.weighings_left() {
     0 => "With no weighings left, you will have to guess."
     left if letters_of(inquiry.suspects).size > 3.pow(left) =>
       "That is too many for the weighings left, so we may need luck."
-    1 => send_each_apart
+    1 if sure_load(inquiry.plea.words, inquiry.suspects, 1) is not none => send_each_apart
+    1 => "I can’t see a sure way from here."
     else => "Look for words that split them three ways, as evenly as you can."
   }
 }

@@ -1,5 +1,4 @@
 import ./inquiry { Plea }
-import ./strategy { sure_load }
 
 test "Salim speaks of luck just when the beam hasn't enough ways to tell the letters apart" {
   for weighings, ways in [1, 3, 9, 27, 81, 243] {

@@ -1,6 +1,6 @@
 // Finds weighings that are sure to catch the false letter. It sees the suspects, and never the
 // truth.
-import ./balance { Load, Place, Tilt, compare, empty_load, explaining }
+import ./balance { Load, Place, Tilt, compare, empty_load, explaining, true_tilt }
 import ./inquiry { is_settled, letters_of }
 import ./words { Flaw, weight }
 
@@ -18,6 +18,15 @@ pub spec fn is_solvable(words: [Text], suspects: [Flaw], weighings: Int) -> Bool
   any load: Load {
     is_fair(words, load) and every seen: Tilt {
       is_solvable(words, explaining(words, suspects, load, seen), weighings - 1)
+    }
+  }
+}
+
+// Whether no two of the suspects' letters could tilt the beam the same way.
+pub spec fn sends_apart(words: [Text], suspects: [Flaw], load: [Place]) -> Bool {
+  every a in suspects {
+    every b in suspects {
+      a.letter == b.letter or true_tilt(words, load, a) != true_tilt(words, load, b)
     }
   }
 }
@@ -40,6 +49,7 @@ pub fn sure_load(words: [Text], suspects: [Flaw], weighings: Int) -> Load? {
   }
 
   claim if result is not none { is_solvable(words, suspects, weighings) }
+  claim if weighings == 1 and result is some(load) { sends_apart(words, suspects, load) }
 
   if weighings <= 0 { return none }
   for load in promising_loads(words, suspects, weighings) {

@@ -10,6 +10,9 @@ import ./words { Flaw }
 pub view Apprentice(inquiry: Inquiry, edit load: Load) {
   var is_stumped = false
 
+  // His advice may take a search, which shouldn't run again each time that a word is moved.
+  live said = advice(inquiry)
+
   fn load_pans() {
     match sure_load(inquiry.plea.words, inquiry.suspects, inquiry.weighings_left()) {
       some(sure) => {
@@ -35,7 +38,7 @@ pub view Apprentice(inquiry: Inquiry, edit load: Load) {
         if @is_stumped {
           "“I can’t see a sure way from here. We may need luck.”"
         } else {
-          "“{advice(inquiry)}”"
+          "“{@said}”"
         }
       </p>
       if inquiry.weighings_left() > 0 and not is_settled(inquiry.suspects) {

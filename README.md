@@ -12,17 +12,6 @@ in Chromium.
     stet prove          # proves the claims
     stet release        # writes the site to site/dist
 
-## Questions for the owner
-
-- **Should a morning's number be able to spoil it?** Starting the same morning over gives the same
-  letters, and whoever copies the shuffle or edits the save can claim a perfect round. That's the
-  price of sharing mornings with no server.
-- **Should Farrukh get three weighings?** The brief says that the tight-lipped are the hardest, but
-  he has one to spare, and Ishaq, who says more, has none.
-- **Should Salim search longer?** He answers in about a quarter of a second, and very rarely sees
-  no sure way where there is one. A fuller search found 2 such positions in a sample of 25,000, at
-  Farrukh's last weighing. In one, the suspects are a heavy G, a heavy N, and O either way.
-
 ## How to play
 
 Tap a word once for the left pan, twice for the right, and a third time to put it back. You can also
@@ -33,7 +22,7 @@ Salim, your apprentice, crosses out the letters that are cleared, shows what eac
 and loads the pans if you ask. For a harder game, switch him off and keep the slate yourself. The
 round is saved in the browser as you go. A morning's number is its seed, so friends can share one.
 
-## The rules
+## The rules and their limits
 
 - A true letter weighs one. The false letter is one that the baker said, and is either hollow and
   weighs nothing, or heavy and weighs two. The brief gives no amounts. These are large so that
@@ -41,7 +30,8 @@ round is saved in the browser as you go. A morning's number is its seed, so frie
 - Only the last baker's letter is heavy. At her stall and one before it, you aren't told which way
   the letter is false, so the page keeps her secret without lying.
 - A pan takes any number of the baker's words, and each pan needs one. A stall allows two to five
-  weighings.
+  weighings. Farrukh has four, one to spare, since his is the first stall where the letter may be
+  false either way.
 - A repeat is free. That's a load of words which this try has already weighed against each other, on
   either side, with either strip of a twice-said word. How many times a word is on a pan matters. A
   repeat shows its tilt at once, for the pans as they stand, even with no weighings left. It can't
@@ -52,12 +42,17 @@ round is saved in the browser as you go. A morning's number is its seed, so frie
 - With one weighing left, Salim asks for one that sends each letter a different way only when his
   button would load it. Otherwise he says that he can't see a sure way, or, of more than three
   letters, that they're too many.
+- Salim's search is short, so he can rarely miss a sure weighing. Of all 6,534 sets of suspects with
+  two or three letters at Farrukh's, he misses a last weighing in 13, which each need six words or
+  more.
 - A right guess lights the pane too, but is called lucky. A wrong letter costs an apology, and the
   stall begins again with a different false letter. The apology shows the old one, which counts as
   cleared for that next try.
 - Until a letter is named, the page depends on the false letter only through the tilts that were
   paid for. The morning's number is the exception, since it's the seed.
 - A morning that's left blank is drawn at random, from 1 to 99999.
+- A morning's number may spoil it. Starting the same morning over gives the same letters, and
+  whoever copies the shuffle can work them out. An edited save is believed.
 - Tabs share one round. If a tab has missed another's move, its next move only brings it up to date.
   **Start over** erases nothing if another tab has played since it asked.
 
@@ -122,7 +117,7 @@ Someone who copied the shuffle could work a letter out from that number.
 
 Two things are checked as the page runs: that a typed morning is in range, and that a save can be
 read. A damaged save leads to the first screen. The catches in a save that was edited by hand are
-believed.
+believed, and so is its count of weighings for a try that's over.
 
 The chimes are played in one test, but nothing checks how they sound.
 

@@ -22,6 +22,9 @@ Salim, your apprentice, crosses out the letters that are cleared, shows what eac
 and loads the pans if you ask. For a harder game, switch him off and keep the slate yourself. The
 round is saved in the browser as you go. A morning's number is its seed, so friends can share one.
 
+**Casebook** shows every try of the morning, and the stories of the bakers who are caught. **Look
+back** opens it at the try that has just ended, and on the last screen each baker opens their part.
+
 ## The rules and their limits
 
 - A true letter weighs one. The false letter is one that the baker said, and is either hollow and
@@ -55,6 +58,26 @@ round is saved in the browser as you go. A morning's number is its seed, so frie
   whoever copies the shuffle can work them out. An edited save is believed.
 - Tabs share one round. If a tab has missed another's move, its next move only brings it up to date.
   **Start over** erases nothing if another tab has played since it asked.
+
+### The casebook
+
+- It keeps each try from the moment that a letter is named. It's saved and shared with the round,
+  and goes when the round does. Reading it is no move.
+- A try shows each paid weighing, its tilt and the letters that it left, and then the letter named,
+  the false letter and the verdict. A mistake gets one reason: the apology just before had shown
+  that letter, or else the first weighing that cleared it, or else it could still have been false.
+- Until a baker is caught, it has neither their story nor which way their letter is false. The marks
+  ○ and ● are the slate's, so they say only what the paid tilts had shown.
+- Salim's remarks show while he's switched on, and the casebook has his switch too. A weighing is
+  **sure** if every tilt that could have come leaves one letter, or a sure way that he can see.
+  Otherwise it's **doubtful**, and he gives a tilt that loses his way: the one that came, or else the
+  one that leaves most letters, taking left, then level, then right on a tie.
+- He calls letters too many only if they outnumber 1, 3, 9 and so on, for the weighings that remain.
+  He shows his button's load, if it had one, beside a doubtful weighing, and where a letter was
+  named with several left and weighings unspent.
+- A save from before the casebook keeps the try that it was saved in. Of its earlier tries, the
+  casebook says that their weighings weren't kept. If that try was over and had paid for a repeat,
+  the repeat is listed, since the totals count it.
 
 ## What's proved
 

@@ -3,7 +3,7 @@
 import json { Json }
 import random
 import ./bakers { Baker }
-import ./balance { Load, Place, is_repeat, true_tilt }
+import ./balance { Load, Place, is_repeat, to_marks, true_tilt }
 import ./inquiry { Finding, Inquiry, Plea, explains }
 import ./scene { Scene }
 import ./words { Flaw, Letter, letters_in }
@@ -21,9 +21,24 @@ pub data Visit is Json {
   named: Letter? = none,
 }
 
-// `catches` has one entry for each stall that has been left behind.
-pub data Round is Json { seed: Int, catches: List<Catch> = [], visit: Visit = Visit {} }
+// A try that's over, which came after this many apologies at its stall. Every move saves them all,
+// so their loads are kept as marks, and aren't read until the casebook is opened.
+pub data KeptTry is Json { stall: Size, apologies: Size, loads: List<Text>, named: Letter }
+
+// `catches` has one entry for each stall that has been left behind, and `tries` one for each try,
+// unless that was before there was a casebook.
+pub data Round is Json {
+  seed: Int,
+  catches: List<Catch> = [],
+  visit: Visit = Visit {},
+  tries: List<KeptTry> = [],
+}
   where catches.size <= Baker.all.size
+    and tries.all(kept => is_before(kept.stall, kept.apologies, catches.size, visit.apologies))
+
+fn is_before(stall: Size, apologies: Size, present_stall: Size, present_apologies: Size) -> Bool {
+  stall < present_stall or (stall == present_stall and apologies < present_apologies)
+}
 
 fn shuffled_letters(seed: Int, baker: Baker) -> List<Letter> {
   claim is_permutation(result, letters_in(baker.plea().words))
@@ -191,6 +206,16 @@ fn Round.caught(self) -> List<Letter> {
   letters
 }
 
+// The present try, as it will be kept. This is none until a letter has been named.
+fn Round.named_try(self) -> KeptTry? {
+  KeptTry {
+    stall: Int(try @baker()),
+    apologies: @visit.apologies,
+    loads: @visit.loads.map(load => to_marks(load)),
+    named: try @visit.named,
+  }
+}
+
 pub fn Round.scene(self) -> Scene {
   claim result.baker == @baker() and result.inquiry == @inquiry() and result.finding == @finding()
   claim result.caught == @caught() and result.catches == @catches
@@ -321,9 +346,11 @@ pub fn Round.move_on(edit self) {
   }
 
   finding = @finding() else return
+  kept = @named_try() else return
   weighings = @visit.earlier_weighings + @visit.loads.size
   if finding.verdict == :mistaken {
     @visit = Visit { apologies: @visit.apologies + 1, earlier_weighings: weighings }
+    @tries.push(kept)
     return
   }
 
@@ -334,5 +361,5 @@ pub fn Round.move_on(edit self) {
     apologies: @visit.apologies,
   }
 
-  self = Round { seed: @seed, catches: @catches + [caught] }
+  self = Round { seed: @seed, catches: @catches + [caught], tries: @tries + [kept] }
 }

@@ -60,7 +60,35 @@ test "a mistake lights nothing, and the stall begins again" {
   round.name(round.answer())
   expect round.finding()?.verdict == :mistaken and round.caught().size == 0
   round.move_on()
-  expect round == Round { seed: 1, visit: Visit { apologies: 1, earlier_weighings: 1 } }
+  expect round == Round {
+    seed: 1,
+    visit: Visit { apologies: 1, earlier_weighings: 1 },
+    tries: [KeptTry { stall: 0, apologies: 0, loads: ["LR" + ".".repeat(21)], named: 'Z' }],
+  }
+}
+
+test "each try is kept as the inspector moves on, and not before a letter is named" {
+  var round = Round { seed: 1 }
+  for letter in "FZ".bytes {
+    round.move_on()
+    round.name(letter)
+    round.move_on()
+  }
+
+  for _ in 0..2 {
+    round.name(round.answer())
+    round.move_on()
+  }
+
+  expect round.tries.map(kept => (kept.stall, kept.apologies)) == [(0, 0), (0, 1), (0, 2), (1, 0)]
+  expect round.tries.map(kept => kept.named) == ['F', 'Z', answer_at(1, :yusuf, apologies: 2), 'E']
+}
+
+test "a save can't keep a try that's still to be played" {
+  (stall, apologies, is_read) = each((0, 0, true), (0, 1, false), (1, 0, false))
+  kept = json.encode(KeptTry { stall, apologies, loads: [], named: 'A' })
+  text = `{"seed":1,"visit":{"apologies":1},"tries":[` + kept + "]}"
+  expect (json.try_decode<Round>(text) is not none) == is_read
 }
 
 test "a saved load that was never weighed isn't counted in the totals" {

@@ -21,7 +21,7 @@ pub fn Plea.suspects(self) -> List<Flaw> {
   letters_in(@words).flat_map(letter => @faults.map(fault => Flaw { letter, fault }))
 }
 
-fn Plea.suspects_except(self, letter: Letter?) -> List<Flaw> {
+pub fn Plea.suspects_except(self, letter: Letter?) -> List<Flaw> {
   claim every flaw: Flaw {
     result.has(flaw) == (@suspects().has(flaw) and flaw.letter != letter)
   }

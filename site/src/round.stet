@@ -3,8 +3,9 @@
 import json { Json }
 import random
 import ./bakers { Baker }
-import ./balance { Load, Place, is_repeat, to_marks, true_tilt }
-import ./inquiry { Finding, Inquiry, Plea, explains }
+import ./balance { Load, Place, from_marks, is_repeat, tilt, to_marks, true_tilt }
+import ./history { Confession, Part, PastTry }
+import ./inquiry { Finding, Inquiry, Plea, Weighing, explains }
 import ./scene { Scene }
 import ./words { Flaw, Letter, letters_in }
 
@@ -78,19 +79,18 @@ fn Round.truth(self, baker: Baker) -> Flaw {
   false_letter(@seed, baker, @visit.apologies)
 }
 
-// The false letter that the latest apology at this stall has shown.
-fn Round.ruled_out(self, baker: Baker) -> Letter? {
+// The false letter that the last of this many apologies has shown.
+fn shown_letter(seed: Int, baker: Baker, apologies: Size) -> Letter? {
   require letters_in(baker.plea().words).size >= 2
-  claim (result is none) == (@visit.apologies == 0)
-  claim if @visit.apologies > 0 {
-    result == false_letter(@seed, baker, @visit.apologies - 1).letter
-  }
+  claim (result is none) == (apologies == 0)
+  claim if apologies > 0 { result == false_letter(seed, baker, apologies - 1).letter }
+  claim result != false_letter(seed, baker, apologies).letter
 
-  claim result != @truth(baker).letter
-
-  if @visit.apologies == 0 { return none }
-  false_letter(@seed, baker, @visit.apologies - 1).letter
+  if apologies == 0 { return none }
+  false_letter(seed, baker, apologies - 1).letter
 }
+
+fn Round.ruled_out(self, baker: Baker) -> Letter? { shown_letter(@seed, baker, @visit.apologies) }
 
 // Whether a load may be weighed after the `earlier` ones. The false letter has no say in that.
 spec fn is_allowed(plea: Plea, earlier: [Load], load: [Place]) -> Bool {
@@ -253,6 +253,60 @@ pub proof fn keeps_the_secret(one: Round, other: Round, baker: Baker) {
     prove first.weighings.size == paid.size and second.weighings.size == paid.size
     prove every i in 0..paid.size { first.weighings[i] == second.weighings[i] }
     prove one.caught() == other.caught()
+  }
+}
+
+// Works out again what a try showed, for the casebook.
+fn retell(seed: Int, baker: Baker, kept: KeptTry) -> PastTry {
+  (plea, truth) = (baker.plea(), false_letter(seed, baker, kept.apologies))
+  ruled_out = shown_letter(seed, baker, kept.apologies)
+  loads = kept.loads.map(marks => from_marks(marks))
+
+  // A replay would leave out a repeat, which an older page may have charged for.
+  var weighings = loads
+    .filter(load => load.size == plea.words.size)
+    .map(load => Weighing { load, tilt: tilt(plea.words, load, truth) })
+  weighings.truncate(plea.allowed_weighings)
+
+  PastTry {
+    number: kept.apologies + 1,
+    plea,
+    ruled_out,
+    weighings,
+    named: kept.named,
+    false_letter: truth.letter,
+    verdict: replay(plea, ruled_out, loads, truth).name(kept.named, truth).verdict,
+  }
+}
+
+// Every try in which a letter has been named, and that has been kept.
+fn Round.finished_tries(self) -> List<KeptTry> {
+  if @named_try() is some(kept) { @tries + [kept] } else { @tries }
+}
+
+fn Round.confession(self, baker: Baker) -> Confession? {
+  letter = try @caught().get(Int(baker))
+  is_certain = match @catches.get(Int(baker)) {
+    some(caught) => caught.is_certain
+    none => @finding()?.verdict == :certain
+  }
+
+  Confession { flaw: Flaw { letter, fault: baker.fault }, is_certain, story: baker.story() }
+}
+
+// How many tries at this baker's stall have been left behind, whether or not they were kept.
+fn Round.tries_behind(self, baker: Baker) -> Int {
+  if @catches.get(Int(baker)) is some(caught) { return caught.apologies + 1 }
+  if @baker() == baker { @visit.apologies } else { 0 }
+}
+
+pub fn Round.part(self, baker: Baker) -> Part {
+  kept = @finished_tries().filter(other => other.stall == Int(baker))
+  Part {
+    baker,
+    unkept: kept.first()?.apologies else @tries_behind(baker),
+    tries: kept.map(other => retell(@seed, baker, other)),
+    confession: @confession(baker),
   }
 }
 

@@ -1,0 +1,74 @@
+// What the casebook holds of a baker.
+import ./bakers { Baker, Story }
+import ./balance { explaining }
+import ./inquiry { Plea, Verdict, Weighing, explains }
+import ./words { Fault, Flaw, Letter }
+
+// A try that's over. Like an inquiry, it doesn't hold which way the letter was false.
+pub data PastTry {
+  number: Int,
+  plea: Plea,
+  // The letter that the apology just before had shown.
+  ruled_out: Letter?,
+  weighings: List<Weighing>,
+  named: Letter,
+  false_letter: Letter,
+  verdict: Verdict,
+} where weighings.size <= plea.allowed_weighings
+
+// All that's learned by catching a baker.
+pub data Confession { flaw: Flaw, is_certain: Bool, story: Story }
+
+pub data Part {
+  baker: Baker,
+  // This many tries came first, before there was a casebook.
+  unkept: Int,
+  tries: List<PastTry>,
+  confession: Confession?,
+}
+
+// The suspects that Salim's slate had after this many of the weighings.
+pub fn PastTry.left_after(self, count: Size) -> List<Flaw> {
+  require count <= @weighings.size
+  claim every flaw: Flaw {
+    result.has(flaw)
+      == (@plea.suspects().has(flaw)
+        and flaw.letter != @ruled_out
+        and explains(flaw, @plea.words, @weighings[..count]))
+  }
+
+  var suspects = @plea.suspects_except(@ruled_out)
+  for weighing in @weighings[..count] {
+    suspects = explaining(@plea.words, suspects, weighing.load, weighing.tilt)
+  }
+
+  suspects
+}
+
+// What the inspector had been told of the letter that he named. Only an edited save names one that
+// was `never_said`.
+pub type Reason = shown_by_apology | cleared_by(number: Int) | still_suspected | never_said
+
+fn PastTry.suspects_named(self, count: Size) -> Bool {
+  @left_after(count).any(flaw => flaw.letter == @named)
+}
+
+pub fn PastTry.reason(self) -> Reason {
+  claim (result == :shown_by_apology) == (@named == @ruled_out)
+  claim (result == :still_suspected) == @suspects_named(@weighings.size)
+
+  // The letter was on the slate until that weighing, and not after it.
+  claim if result is :cleared_by(number) {
+    1 <= number <= @weighings.size and @suspects_named(number - 1) and not @suspects_named(number)
+  }
+
+  claim if result == :never_said { not @suspects_named(0) }
+
+  if @named == @ruled_out { return :shown_by_apology }
+  if not @suspects_named(0) { return :never_said }
+  for number in 1..=@weighings.size {
+    if not @suspects_named(number) { return :cleared_by(number) }
+  }
+
+  :still_suspected
+}

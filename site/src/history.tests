@@ -1,0 +1,118 @@
+import ./balance { Load, Place, empty_load, from_marks }
+import ./inquiry { letters_of }
+import ./round { Catch, Round, Visit, answer_at }
+import ./words { spelling }
+
+// Morning no. 1 at this baker's stall, as a page with no casebook saved it.
+pub fn arriving_at(baker: Baker) -> Round {
+  catches = "CEEHRIN"[..Int(baker)].bytes.map(letter => Catch {
+    letter,
+    weighings: 0,
+    is_certain: false,
+    apologies: 0,
+  })
+
+  Round { seed: 1, catches }
+}
+
+// Weighs the loads that have these marks, and names a letter.
+pub fn played(take round: Round, loads: Str, named: Letter) -> Round {
+  for marks in loads.words() { round.weigh(from_marks(marks)) }
+  round.name(named)
+  round
+}
+
+fn last_try(round: Round, baker: Baker) -> PastTry {
+  round.part(baker).tries.last() else panic("a letter was named")
+}
+
+// Dawud's words are "here", "sit", "eat" and "rest". His false letters are I, H and R.
+test "a try has its paid weighings, and the letters that each left" {
+  past = last_try(played(arriving_at(:dawud), ".LR. .RL. ..LR", 'I'), :dawud)
+  expect past.weighings.map(weighing => weighing.tilt) == [:right, :right]
+  expect [0, 1, 2].map(count => letters_of(past.left_after(count)))
+    == [spelling("AEHIRST"), spelling("IS"), spelling("I")]
+  expect (past.number, past.false_letter, past.verdict) == (1, 'I', :certain)
+}
+
+fn reason_at_dawuds(apologies: Size, loads: Str, named: Letter) -> Reason {
+  round = Round { ..arriving_at(:dawud), visit: Visit { apologies } }
+  last_try(played(round, loads, named), :dawud).reason()
+}
+
+test reason_at_dawuds {
+  0, ".LR. ..LR", 'E' => :cleared_by(1)
+  0, ".LR. ..LR", 'S' => :cleared_by(2)
+  0, ".LR.", 'S'      => :still_suspected
+  0, "", 'A'          => :still_suspected
+  1, "", 'I'          => :shown_by_apology
+  1, ".LR.", 'I'      => :shown_by_apology
+  2, ".LR.", 'I'      => :cleared_by(1)
+  0, ".LR.", 'Z'      => :never_said
+}
+
+test "an older save's tries are counted, and the one that it was saved in is kept" {
+  var round = Round { ..arriving_at(:dawud), visit: Visit { apologies: 2, named: 'R' } }
+  for _ in 0..2 {
+    expect Baker.all.map(baker => round.part(baker).unkept) == [1, 1, 1, 1, 1, 2, 0]
+    expect round.part(:dawud).tries.map(past => (past.number, past.verdict)) == [(3, :lucky)]
+    round.move_on()
+  }
+}
+
+test "a repeat that an older page charged for is among a finished try's weighings" {
+  visit = Visit { loads: [from_marks(".LR."), from_marks(".RL.")], named: 'I' }
+  past = last_try(Round { ..arriving_at(:dawud), visit }, :dawud)
+  expect past.weighings.map(weighing => weighing.tilt) == [:right, :left]
+}
+
+type Move = weigh(left: u8, right: u8) | name(pick: u8) | name_rightly | move_on | cross_out
+
+// The model is a diary of what each try's scene showed, written as it's played.
+test "the casebook has every try as it was shown, and nothing more" (seed: Int, moves: [Move; 40]) {
+  set_time_limit(120s)
+  var round = Round { seed }, diary = List<(Baker, PastTry)>()
+  var slates = List<List<Flaw>>()
+  for move in moves {
+    scene = round.scene()
+    (some(baker), some(inquiry)) = (scene.baker, scene.inquiry) else break
+    if inquiry.weighings.size == slates.size { slates.push(inquiry.suspects) }
+    match move {
+      :weigh(left, right) => {
+        var load = empty_load(inquiry.plea.words)
+        load[Int(left) % load.size] = :left
+        load[Int(right) % load.size] = :right
+        round.weigh(load)
+      }
+      :name(pick) => round.name('A' + pick % 26)
+      :name_rightly => round.name(answer_at(seed, baker, apologies: scene.apologies))
+      :move_on => round.move_on()
+      :cross_out => round.toggle_crossed_out('E')
+    }
+
+    if scene.finding is none and round.scene().finding is some(finding) {
+      past = PastTry {
+        number: diary.count(((other, _)) => other == baker) + 1,
+        plea: inquiry.plea,
+        ruled_out: inquiry.ruled_out,
+        weighings: inquiry.weighings,
+        named: finding.named,
+        false_letter: finding.truth.letter,
+        verdict: finding.verdict,
+      }
+
+      for count, slate in slates { expect past.left_after(count) == slate }
+      diary.push((baker, past))
+    }
+
+    if scene.finding is not none and move is :move_on { slates.clear() }
+    for other in Baker.all[..min(Int(baker) + 2, 7)] {
+      part = round.part(other)
+      expect part.tries == diary.filter(entry => entry.0 == other).map(entry => entry.1)
+      expect part.unkept == 0
+      caught = part.tries.first_where(past => past.verdict != :mistaken)
+      expect part.confession.map(it => (it.flaw.letter, it.is_certain))
+        == caught.map(past => (past.named, past.verdict == :certain))
+    }
+  }
+}

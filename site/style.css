@@ -67,6 +67,13 @@ dialog h2 { font-size: 1.6rem }
 .tale h1 { font-size: clamp(2.1rem, 4.4vw, 3.1rem); line-height: 1.08 }
 .tale > p:not(.eyebrow) { font-size: 1.18rem; line-height: 1.5 }
 
+.ruling {
+  padding-left: 1.1rem;
+  border-left: 2px solid var(--brass);
+  color: #ecd3a0;
+  font-style: italic;
+}
+
 @media (max-width: 52rem) {
   .spread { grid-template-columns: minmax(0, 34rem); padding-inline: 1.1rem }
   .spread > .window { max-width: 13rem; margin: auto }

@@ -20,3 +20,9 @@
   .top-bar { padding-inline: 0.75rem }
   .name { display: none }
 }
+
+@media (max-width: 30rem) {
+  .top-bar { flex-wrap: wrap; gap: 0; padding-right: 0.35rem }
+  .top-bar p { font-size: 0.82rem; line-height: 1.2 }
+  .top-bar button { padding-inline: 0.4rem; font-size: 0.9rem }
+}

@@ -1,5 +1,6 @@
 import icons { Icon }
 import widgets/dialog
+import ./casebook { Casebook }
 import ./finale { Finale }
 import ./game
 import ./help { Help }
@@ -11,14 +12,22 @@ import ./title { Title }
 view Page() {
   <div class="market dark" style.--dawn={game.scene?.caught.size else 0}>
     if game.scene is some(scene) and game.morning_number is some(morning) {
-      <TopBar morning={morning}/>
-      // The key gives each try at each stall a fresh screen, with empty pans.
-      <Screen scene={scene} key="{morning} {scene.catches.size} {scene.apologies}"/>
+      <Walk scene={scene} morning={morning}/>
     } else {
       <Title/>
     }
     <dialog.ConfirmDialog/>
   </div>
+}
+
+view Walk(scene: Scene, morning: Int) {
+  var is_reading = false
+
+  <TopBar morning={morning} on.read={@is_reading = true}/>
+
+  // The key gives each try at each stall a fresh screen, with empty pans.
+  <Screen scene={scene} key="{morning} {scene.catches.size} {scene.apologies}"/>
+  if @is_reading { <Casebook scene={scene} on.close={@is_reading = false}/> }
 }
 
 view Screen(scene: Scene) {
@@ -41,7 +50,7 @@ view Screen(scene: Scene) {
   }
 }
 
-view TopBar(morning: Int) {
+view TopBar(morning: Int, on.read) {
   var shows_help = false
 
   <header class="top-bar">
@@ -56,6 +65,7 @@ view TopBar(morning: Int) {
     >
       <Icon name={if game.has_sound { icons.volume_2 } else { icons.volume_x }}/>
     </button>
+    <button class="ghost small" on.click={on.read()}>"Casebook"</button>
     <button class="ghost small" on.click={@shows_help = true}>"Rules"</button>
     <button class="ghost small" on.click={await start_over()}>"Start over"</button>
   </header>

@@ -1,7 +1,9 @@
 // The page's state, which is saved at every change so that a reload gives no weighing back.
 import json { Json }
 import storage
+import ./bakers { Baker }
 import ./balance { Load }
+import ./history { Part }
 import ./round { Round }
 import ./words { Letter }
 
@@ -16,6 +18,9 @@ pub live scene = @saved.value.round?.scene()
 pub live morning_number = @saved.value.round?.seed
 pub live has_apprentice = @saved.value.has_apprentice
 pub live has_sound = @saved.value.has_sound
+
+// This isn't in the scene, so that no move has to wait for it.
+pub fn part(baker: Baker) -> Part? { @saved.value.round?.part(baker) }
 
 pub fn set_sound(is_on: Bool) { @saved.change(it => it.has_sound = is_on) }
 

@@ -28,6 +28,10 @@ pub view Help(on.close) {
         "A repeat is free. Set the same words against each other again, on either side, "
         "and the beam shows their tilt at once."
       </p>
+      <p>
+        "The casebook keeps every try of the morning, and the story of each baker you catch. "
+        "Open it whenever you like, since reading costs nothing."
+      </p>
       <p>"Well chosen, your weighings are always enough to be sure of the letter."</p>
       <button class="primary" on.click={on.close()}>"Back to the market"</button>
     </div>

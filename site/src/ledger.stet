@@ -25,6 +25,6 @@ pub view Ledger(inquiry: Inquiry) {
   </section>
 }
 
-view Strips(words: [Text], positions: [Int]) {
+pub view Strips(words: [Text], positions: [Int]) {
   for at in positions { <Glass word={words[at]} position={at}/> }
 }

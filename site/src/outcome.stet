@@ -4,6 +4,7 @@ import ./city_window { CityWindow }
 import ./game
 import ./inquiry { Finding }
 import ./onward { Onward }
+import ./phrases { verdict_phrase }
 import ./portrait { Portrait }
 import ./scene { Scene }
 
@@ -35,7 +36,7 @@ view Heading(baker: Baker, above: Str, title: Str) {
 view Confession(baker: Baker, finding: Finding) {
   <Heading
     baker={baker}
-    above={if finding.verdict == :certain { "Proved by the balance" } else { "A lucky guess" }}
+    above={verdict_phrase(finding.verdict)}
     title="The {Char(finding.named)} is {finding.truth.fault.name}."
   />
   <p>{baker.story().reason}</p>

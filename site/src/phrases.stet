@@ -1,9 +1,10 @@
 // The sentences in which the page reports on an inquiry.
 import ./bakers { Baker }
 import ./balance { Load, Place, Tilt }
-import ./inquiry { Inquiry, is_settled, letters_of }
+import ./history { Reason }
+import ./inquiry { Inquiry, Verdict, is_settled, letters_of }
 import ./strategy { sends_apart, sure_load }
-import ./words { Fault }
+import ./words { Fault, Letter }
 
 pub table tilt_phrase(tilt: Tilt) -> Str {
   :left  => "The left pan sinks"
@@ -65,4 +66,33 @@ pub fn advice(inquiry: Inquiry) -> Text {
   }
 
   "{letters.size} letters could still be false. {aim(inquiry)}"
+}
+
+pub table verdict_phrase(verdict: Verdict) -> Str {
+  :certain  => "Proved by the balance"
+  :lucky    => "A lucky guess"
+  :mistaken => "A mistake"
+}
+
+pub table past_tilt(tilt: Tilt) -> Str {
+  :left  => "The left pan sank"
+  :level => "The beam stayed level"
+  :right => "The right pan sank"
+}
+
+pub fn reason_phrase(named: Letter, reason: Reason) -> Text {
+  match reason {
+    :shown_by_apology => "The apology just before had shown {Char(named)}."
+    :cleared_by(number) => "Weighing {number} had cleared {Char(named)}."
+    :still_suspected => "{Char(named)} could still have been false."
+    :never_said => "The plea has no {Char(named)}."
+  }
+}
+
+pub fn unkept_note(tries: Int) -> Text {
+  match tries {
+    1 => "Try 1 came before the casebook, so its weighings weren’t kept."
+    2 => "Tries 1 and 2 came before the casebook, so their weighings weren’t kept."
+    else => "Tries 1 to {tries} came before the casebook, so their weighings weren’t kept."
+  }
 }

@@ -1,0 +1,77 @@
+// The casebook, which has a part for each baker at whose stall a letter has been named.
+import widgets/dialog { Dialog }
+import widgets/tabs
+import ./bakers { Baker, speech }
+import ./entry { Entry }
+import ./game
+import ./history { Confession, Part }
+import ./phrases { unkept_note, verdict_phrase }
+import ./portrait { Portrait }
+import ./scene { Scene }
+
+fn bakers_with_parts(scene: Scene) -> List<Baker> {
+  has_named_here = scene.apologies > 0 or scene.finding is not none
+  Baker.all.filter(baker => {
+    Int(baker) < scene.catches.size or (baker == scene.baker and has_named_here)
+  })
+}
+
+pub view Casebook(scene: Scene, on.close) {
+  var chosen: Baker? = none
+  live bakers = bakers_with_parts(scene)
+  live selected = @bakers.first_where(baker => baker == @chosen) else @bakers.last()
+
+  <Dialog class="casebook" aria-label="The casebook" on.close={on.close()}>
+    <header class="cover">
+      <h2 tabindex="-1" autofocus>"The casebook"</h2>
+      <button class="small" on.click={on.close()}>"Close"</button>
+    </header>
+    if @selected is some(baker) and game.part(baker) is some(part) {
+      <tabs.Tabs
+        id="parts"
+        class="thumbs"
+        aria-label="The bakers"
+        items={@bakers}
+        selected={baker}
+        on.select={@chosen = value}
+      >
+        view label(other) {
+          <Portrait baker={other}/>
+          <span class="called">{other.called}</span>
+        }
+      </tabs.Tabs>
+      <tabs.Panel id="parts" class="leaf" key={baker}><BakersPart part={part}/></tabs.Panel>
+    } else {
+      <p class="blank">
+        "Nothing is written here yet. Once you name a letter, the casebook will hold that try: "
+        "each weighing, the letters it left, and the verdict. Catch a baker, and it will hold "
+        "their story too."
+      </p>
+    }
+  </Dialog>
+}
+
+view BakersPart(part: Part) {
+  <header class="who">
+    <h3>{part.baker.called}</h3>
+    <p class="eyebrow">{part.baker.story().trade}</p>
+    <p class="plea">"“{speech(part.baker)}”"</p>
+    if part.baker.plea().faults.size > 1 and not part.tries.is_empty() {
+      <small class="muted">"On the slate: ○ may be hollow · ● may be heavy"</small>
+    }
+  </header>
+  if part.unkept > 0 { <p class="unkept">{unkept_note(part.unkept)}</p> }
+  for i, past in part.tries key i row_height 360 { <Entry past={past}/> }
+  if part.confession is some(confession) { <Story confession={confession}/> }
+}
+
+view Story(confession: Confession) {
+  <section class="story">
+    <p class="eyebrow">
+      {verdict_phrase(if confession.is_certain { :certain } else { :lucky })}
+    </p>
+    <h4>"The {Char(confession.flaw.letter)} is {confession.flaw.fault.name}."</h4>
+    <p>{confession.story.reason}</p>
+    <p class="ruling">{confession.story.ruling}</p>
+  </section>
+}

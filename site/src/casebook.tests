@@ -1,0 +1,215 @@
+import test_tabs { BrowserTab, css, open_tab }
+import ./history { arriving_at, played }
+import ./playing { begin_morning_one, load_pans, name, save, spelled, weigh }
+import ./round { Round, Visit }
+
+with test_tabs
+
+// The casebook's list of tries moves a test to Chromium, where walking there would be slow.
+fn open_round(round: Round) -> BrowserTab {
+  tab = open_tab("/")
+  save(tab, round)
+  tab
+}
+
+fn stand_at(baker: Baker) -> BrowserTab { open_round(arriving_at(baker)) }
+
+fn read(tab: BrowserTab, selector: Str) -> List<Text> { tab.texts(css(".casebook {selector}")) }
+
+fn turn_to(tab: BrowserTab, baker: Str) { tab.click(css("[role=tab]", text: baker)) }
+
+fn has_story(tab: BrowserTab, baker: Baker) -> Bool {
+  text = read(tab, "").join("")
+  expect text.contains(baker.story().reason) == text.contains(baker.story().ruling)
+  text.contains(baker.story().reason)
+}
+
+fn expect_empty(tab: BrowserTab) {
+  expect tab.has_text(css(".casebook"), "Once you name a letter, the casebook will hold that try")
+  expect read(tab, ":is(.entry, .story, [role=tab])").is_empty()
+}
+
+fn expect_dawud_proved(tab: BrowserTab) {
+  expect read(tab, ".plea") == ["“Here. Sit. Eat. Rest.”"]
+  expect read(tab, ".entry header") == ["Try 1 Proved by the balance"]
+  expect spelled(tab, ".entry li > .pans .dish") == ["SIT", "EAT", "EAT", "REST"]
+  expect read(tab, ".result")
+    == ["The right pan sank, leaving I and S.", "The right pan sank, leaving I."]
+  expect read(tab, ".named") == ["You named I. The false letter was I."]
+  expect has_story(tab, :dawud) and read(tab, ".unkept").is_empty()
+}
+
+test "a try shows its paid weighings and not its repeats, and a catch adds the story" {
+  set_time_limit(120s)
+  tab = stand_at(:dawud)
+  weigh(tab, "sit", "eat")
+  load_pans(tab, "eat", "sit")
+  weigh(tab, "eat", "rest")
+  name(tab, "I")
+  tab.click("Casebook")
+  expect_dawud_proved(tab)
+}
+
+test "mistakes are kept in order, each with its reason, and outlast a reload" {
+  set_time_limit(120s)
+  tab = stand_at(:dawud)
+  weigh(tab, "here", "eat")
+  weigh(tab, "here", "rest")
+  for letter in ["A", "I"] {
+    name(tab, letter)
+    tab.click("Casebook")
+    expect not has_story(tab, :dawud)
+    tab.click("Close")
+    tab.click("Hear the plea again")
+  }
+
+  name(tab, "R")
+  tab.click("Walk on")
+  tab.reload()
+  tab.click("Casebook")
+  expect read(tab, ".entry header") == ["Try 1 A mistake", "Try 2 A mistake", "Try 3 A lucky guess"]
+  expect read(tab, ".result")
+    == ["The left pan sank, leaving A, I, S and T.", "The beam stayed level, leaving A and I."]
+  expect read(tab, ".entry > .muted") == ["Nothing was weighed.", "Nothing was weighed."]
+  expect read(tab, ".named") == [
+    "You named A. The false letter was I. A could still have been false.",
+    "You named I. The false letter was H. The apology just before had shown I.",
+    "You named R. The false letter was R.",
+  ]
+  expect has_story(tab, :dawud)
+}
+
+test "a mistake names the weighing that cleared its letter" {
+  set_time_limit(120s)
+  tab = stand_at(:dawud)
+  weigh(tab, "sit", "eat")
+  name(tab, "E")
+  tab.click("Casebook")
+  expect read(tab, ".named") == ["You named E. The false letter was I. Weighing 1 had cleared E."]
+}
+
+test "the last baker's letter isn't called heavy until she's caught" {
+  set_time_limit(120s)
+  tab = stand_at(:umm_khalil)
+  weigh(tab, "no", "one")
+  weigh(tab, "goes", "here")
+  is_caught = each(false, true)
+  name(tab, if is_caught { "N" } else { "T" })
+  tab.click("Casebook")
+  expect read(tab, ".result") == [
+    "The right pan sank, leaving E●, G○●, H○●, M○●, N○●, O○●, R○●, S○● and T○●.",
+    "The beam stayed level, leaving M○●, N○● and T○●.",
+  ]
+  expect has_story(tab, :umm_khalil) == is_caught
+  text = read(tab, ".leaf").join("").replace("○ may be hollow · ● may be heavy", "")
+  expect text.contains("heavy") == is_caught
+}
+
+test "the casebook begins empty, leaves the pans alone, and goes with the round" {
+  set_time_limit(120s)
+  tab = begin_morning_one()
+  weigh(tab, "father", "never")
+  load_pans(tab, "my", "me")
+  saved = tab.stored(:local, "bakers-words")
+  tab.click("Casebook")
+  expect_empty(tab)
+  if each(true, false) { tab.click("Close") } else { tab.press("escape") }
+  expect spelled(tab, ".pan .glass") == ["MY", "ME"] and tab.is_visible("4 weighings left")
+  expect tab.stored(:local, "bakers-words") == saved
+  name(tab, "C")
+  tab.click("Walk on")
+  tab.click("Casebook")
+  expect read(tab, "[role=tab]") == ["Yusuf"] and read(tab, ".entry h4") == ["Try 1"]
+  tab.click("Close")
+  tab.click("Start over")
+  tab.click("Leave it")
+  tab.type("Morning no.", "1")
+  tab.click("Begin the round")
+  tab.click("Casebook")
+  expect_empty(tab)
+}
+
+test "an open casebook follows another tab's tries, and closes when it leaves the round" {
+  set_time_limit(120s)
+  reader = begin_morning_one()
+  player = open_tab("/")
+  reader.click("Casebook")
+  weigh(player, "father", "never")
+  expect_empty(reader)
+  name(player, "F")
+  expect read(reader, ".entry header") == ["Try 1 A mistake"]
+  player.click("Start over")
+  player.click("Leave it")
+  player.click("Begin the round")
+  expect reader.is_visible("Stall 1 of 7") and reader.count(css("dialog")) == 0
+}
+
+// The page wrote this before it had a casebook.
+const older_save = `{"round":{"seed":1,"catches":[`
+  + `{"letter":67,"weighings":3,"is_certain":true,"apologies":0},`
+  + `{"letter":69,"weighings":0,"is_certain":false,"apologies":0},`
+  + `{"letter":69,"weighings":2,"is_certain":true,"apologies":0},`
+  + `{"letter":72,"weighings":3,"is_certain":true,"apologies":0},`
+  + `{"letter":82,"weighings":4,"is_certain":true,"apologies":0}],`
+  + `"visit":{"apologies":0,"earlier_weighings":0,"loads":[["counter","left","right","counter"]],`
+  + `"crossed_out":[]}},"has_apprentice":true,"has_sound":false}`
+
+fn reopen_older_save() -> BrowserTab {
+  tab = open_tab("/")
+  tab.store(:local, "bakers-words", older_save)
+  tab.reload()
+  tab
+}
+
+test "an older save has its stories and letters, and keeps the try that it was saved in" {
+  set_time_limit(120s)
+  tab = reopen_older_save()
+  expect tab.texts(css(".seal")).join("") == "CEEHR"
+  tab.click("Casebook")
+  expect read(tab, "[role=tab]") == ["Yusuf", "Maryam", "Zaynab", "Ishaq", "Farrukh"]
+  for baker in Baker.all[..5] {
+    turn_to(tab, baker.called)
+    expect read(tab, ".story h4") == ["The {Char("CEEHR"[Int(baker)])} is hollow."]
+    expect has_story(tab, baker) and read(tab, ".entry").is_empty()
+    expect read(tab, ".unkept")
+      == ["Try 1 came before the casebook, so its weighings weren’t kept."]
+  }
+
+  tab.click("Close")
+  weigh(tab, "eat", "rest")
+  name(tab, "I")
+  tab.click("Casebook")
+  expect_dawud_proved(tab)
+  tab.click("Close")
+  tab.click("Walk on")
+  name(tab, "N")
+  tab.click("Close the ledger")
+  expect tab.is_visible("5 of 7 proved by the balance, with 14 weighings and 0 apologies.")
+}
+
+test "an older save's mistakes at the present stall are said not to have been kept" {
+  set_time_limit(120s)
+  tab = open_round(Round { ..arriving_at(:dawud), visit: Visit { apologies: 2 } })
+  tab.click("Casebook")
+  expect read(tab, ".unkept")
+    == ["Tries 1 and 2 came before the casebook, so their weighings weren’t kept."]
+  expect read(tab, ".entry").is_empty() and not has_story(tab, :dawud)
+}
+
+test "the rules mention the casebook" {
+  tab = begin_morning_one()
+  tab.click("Rules")
+  expect tab.has_text(css("dialog"), "The casebook keeps every try of the morning")
+}
+
+test "on a phone, the top bar and the casebook fit, even with a heap of long words" {
+  set_time_limit(120s)
+  tab = open_round(played(Round { seed: 99_999 }, "LLLLLLLLLLLLRRRRRRRRRRR", 'F'))
+  tab.resize(each(320, 360), 640)
+  expect not tab.overflows_horizontally(css(".top-bar"))
+  tab.click("Casebook")
+  expect tab.count(css(".dish .glass")) >= 23
+  for selector in [".casebook", ".cover", ".leaf", ".entry li > .pans .dish.right"] {
+    expect not tab.overflows_horizontally(css(selector))
+  }
+}

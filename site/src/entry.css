@@ -1,0 +1,69 @@
+.entry { display: grid; gap: 0.8rem; padding: 1rem 0 1.25rem; border-top: 1px solid var(--rule) }
+header { display: flex; gap: 0.75rem; align-items: center; justify-content: space-between }
+h4 { margin: 0; font-size: 1.3rem; font-weight: 400 }
+
+.verdict { padding: 0.1rem 0.7rem; border: 1px solid; border-radius: 1rem; font-size: 0.88rem }
+.certain { border-color: var(--brass); background: var(--brass); color: var(--lead) }
+.lucky { color: var(--paper) }
+.mistaken { color: #f0a9a0 }
+
+ol { display: grid; gap: 0.6rem; margin: 0; padding: 0; list-style: none; counter-reset: weighing }
+ol:empty { display: none }
+
+li {
+  display: grid;
+  gap: 0.5rem;
+  margin: 0;
+  padding: 0.6rem 0.9rem 0.8rem;
+  border-radius: 8px;
+  background: #ffffff0a;
+  counter-increment: weighing;
+}
+
+li::before {
+  content: "Weighing " counter(weighing);
+  color: var(--faded);
+  font-size: 0.72rem;
+  letter-spacing: 0.16em;
+  text-transform: uppercase;
+}
+
+.result { text-align: center }
+b { color: #eef3ee; white-space: nowrap }
+
+/* --sink is 1 when the left pan is down, and -1 when the right one is. */
+.pans {
+  --sink: 0;
+  display: grid;
+  grid-template-columns: minmax(0, 15rem) 2.8rem minmax(0, 15rem);
+  gap: 0.4rem;
+  align-items: end;
+  justify-content: center;
+  padding-bottom: 0.4rem;
+  font-size: 0.88rem;
+}
+
+.pans[data-tilt="left"] { --sink: 1 }
+.pans[data-tilt="right"] { --sink: -1 }
+
+.dish {
+  display: flex;
+  flex-wrap: wrap-reverse;
+  gap: 0.15rem 0.25rem;
+  justify-content: center;
+  padding: 0 0.2rem 0.15rem;
+  border-bottom: 4px solid #c9973f;
+  border-radius: 0 0 1.2rem 1.2rem / 0 0 0.6rem 0.6rem;
+}
+
+.left { translate: 0 calc(var(--sink) * 0.4rem) }
+.right { translate: 0 calc(var(--sink) * -0.4rem) }
+
+svg { fill: #2aa5b4; stroke: #c9973f; stroke-width: 2.5; stroke-linecap: round }
+.arm { stroke: #f8dc92; rotate: calc(var(--sink) * -16deg) }
+circle { stroke-width: 1 }
+
+@media (max-width: 36rem) {
+  li { padding-inline: 0.6rem }
+  .pans { grid-template-columns: minmax(0, 1fr) 2rem minmax(0, 1fr); gap: 0.2rem; font-size: 0.62rem }
+}

@@ -22,7 +22,7 @@ pub fn played(take round: Round, loads: Str, named: Letter) -> Round {
   round
 }
 
-fn last_try(round: Round, baker: Baker) -> PastTry {
+pub fn last_try(round: Round, baker: Baker) -> PastTry {
   round.part(baker).tries.last() else panic("a letter was named")
 }
 

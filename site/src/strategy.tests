@@ -4,7 +4,7 @@ import ./words { words_of }
 
 // Follows the search's advice with each of these as the false letter. They've all tilted the beam
 // alike so far, so they get the same advice. Returns how many end in a certain answer.
-fn count_caught(inquiry: Inquiry, truths: [Flaw]) -> Int {
+pub fn count_caught(inquiry: Inquiry, truths: [Flaw]) -> Int {
   if is_settled(inquiry.suspects) {
     return truths.count(
       truth => inquiry.name(inquiry.suspects[0].letter, truth).verdict == :certain

@@ -23,7 +23,18 @@ pub view Casebook(scene: Scene, on.close) {
 
   <Dialog class="casebook" aria-label="The casebook" on.close={on.close()}>
     <header class="cover">
-      <h2 tabindex="-1" autofocus>"The casebook"</h2>
+      <h2 tabindex="-1" autofocus>"Casebook"</h2>
+      if @selected is not none {
+        <label>
+          <input
+            type="checkbox"
+            role="switch"
+            checked={game.has_apprentice}
+            on.change={game.set_apprentice(checked)}
+          />
+          "Salim helps"
+        </label>
+      }
       <button class="small" on.click={on.close()}>"Close"</button>
     </header>
     if @selected is some(baker) and game.part(baker) is some(part) {

@@ -1,4 +1,4 @@
-import test_tabs { BrowserTab, css, open_tab }
+import test_tabs { BrowserTab, css, open_tab, wait }
 import ./history { arriving_at, played }
 import ./playing { begin_morning_one, load_pans, name, save, spelled, weigh }
 import ./round { Round, Visit }
@@ -15,6 +15,22 @@ fn open_round(round: Round) -> BrowserTab {
 fn stand_at(baker: Baker) -> BrowserTab { open_round(arriving_at(baker)) }
 
 fn read(tab: BrowserTab, selector: Str) -> List<Text> { tab.texts(css(".casebook {selector}")) }
+
+// Salim's remarks follow a moment after their try.
+fn remarks(tab: BrowserTab) -> List<Text> {
+  wait(1s)
+  read(tab, ".remark > p").map(text => text.replace("Salim: “", "").replace("”", ""))
+}
+
+const sure = "Sure. No tilt would have left it to luck."
+
+fn salims_loads(tab: BrowserTab) -> List<Text> { spelled(tab, ".instead .dish") }
+
+// What Salim's button puts on each pan.
+fn load_from_button(tab: BrowserTab) -> List<Text> {
+  tab.click("Let Salim load the pans")
+  [".pan-left .glass", ".pan-right .glass"].map(pan => spelled(tab, pan).join(""))
+}
 
 fn turn_to(tab: BrowserTab, baker: Str) { tab.click(css("[role=tab]", text: baker)) }
 
@@ -37,6 +53,7 @@ fn expect_dawud_proved(tab: BrowserTab) {
     == ["The right pan sank, leaving I and S.", "The right pan sank, leaving I."]
   expect read(tab, ".named") == ["You named I. The false letter was I."]
   expect has_story(tab, :dawud) and read(tab, ".unkept").is_empty()
+  expect remarks(tab) == [sure, sure] and salims_loads(tab).is_empty()
 }
 
 test "a try shows its paid weighings and not its repeats, and a catch adds the story" {
@@ -77,15 +94,49 @@ test "mistakes are kept in order, each with its reason, and outlast a reload" {
     "You named R. The false letter was R.",
   ]
   expect has_story(tab, :dawud)
+  expect remarks(tab) == [
+    "Doubtful. It left A, I, S and T, too many for 1 weighing.",
+    "Doubtful. It left A and I, too many with no weighings left.",
+    "2 weighings went unspent.",
+    "2 weighings went unspent.",
+  ]
+  expect [":first-child", ":last-child"].map(at => read(tab, "li{at} .instead").size) == [1, 0]
+  expect read(tab, ".entry > .remark .instead").size == 2
 }
 
-test "a mistake names the weighing that cleared its letter" {
+test "a proved try can have a doubtful weighing, which is said only while Salim is on" {
+  set_time_limit(120s)
+  tab = stand_at(:zaynab)
+  on_arriving = load_from_button(tab)
+  tab.click("Salim, your apprentice, helps")
+  load_pans(tab, "", "she")
+  tab.press_in(css("#strip-1"), "left")
+  tab.click("Weigh")
+  weigh(tab, "mind", "well")
+  name(tab, "E")
+  tab.click("Casebook")
+  for is_on in [false, true, false] {
+    if tab.is_checked("Salim helps") != is_on { tab.click("Salim helps") }
+    doubt = "Doubtful. Had the right pan sunk, it would have left "
+      + "A, D, G, I, L, M, N, O, R, S, T and W, too many for 2 weighings."
+    expect remarks(tab) == if is_on { [doubt, sure] } else { [] }
+    expect salims_loads(tab) == if is_on { on_arriving } else { [] }
+    expect read(tab, ".result")
+      == ["The beam stayed level, leaving E and H.", "The left pan sank, leaving E."]
+    expect read(tab, ".verdict") == ["Proved by the balance"] and has_story(tab, :zaynab)
+  }
+}
+
+test "a mistake names the weighing that cleared its letter, and Salim shows what was left to try" {
   set_time_limit(120s)
   tab = stand_at(:dawud)
   weigh(tab, "sit", "eat")
+  offered = load_from_button(tab)
+  expect spelled(tab, ".forecast dd").sorted() == ["I", "S", "none"]
   name(tab, "E")
   tab.click("Casebook")
   expect read(tab, ".named") == ["You named E. The false letter was I. Weighing 1 had cleared E."]
+  expect remarks(tab) == [sure, "1 weighing went unspent."] and salims_loads(tab) == offered
 }
 
 test "the last baker's letter isn't called heavy until she's caught" {
@@ -100,6 +151,13 @@ test "the last baker's letter isn't called heavy until she's caught" {
     "The right pan sank, leaving E●, G○●, H○●, M○●, N○●, O○●, R○●, S○● and T○●.",
     "The beam stayed level, leaving M○●, N○● and T○●.",
   ]
+  expect remarks(tab) == [
+    "Doubtful. It left E●, G○●, H○●, M○●, N○●, O○●, R○●, S○● and T○●. "
+      + "I can’t see a sure way from there.",
+    "Doubtful. It left M○●, N○● and T○●. I can’t see a sure way from there.",
+    "1 weighing went unspent.",
+  ]
+  expect read(tab, "li:first-child .instead").size == 1 and read(tab, ".instead").size == 1
   expect has_story(tab, :umm_khalil) == is_caught
   text = read(tab, ".leaf").join("").replace("○ may be hollow · ● may be heavy", "")
   expect text.contains("heavy") == is_caught
@@ -208,7 +266,8 @@ test "on a phone, the top bar and the casebook fit, even with a heap of long wor
   tab.resize(each(320, 360), 640)
   expect not tab.overflows_horizontally(css(".top-bar"))
   tab.click("Casebook")
-  expect tab.count(css(".dish .glass")) >= 23
+  wait(1s)
+  expect tab.count(css(".entry li > .pans .glass")) == 23
   for selector in [".casebook", ".cover", ".leaf", ".entry li > .pans .dish.right"] {
     expect not tab.overflows_horizontally(css(selector))
   }

@@ -31,6 +31,27 @@ li::before {
 .result { text-align: center }
 b { color: #eef3ee; white-space: nowrap }
 
+.remark {
+  display: grid;
+  gap: 0.3rem;
+  padding: 0.4rem 0.75rem;
+  border-left: 3px solid #6cc3d0;
+  border-radius: 0 6px 6px 0;
+  background: #0003;
+  color: var(--faded);
+  line-height: 1.35;
+}
+
+.remark i { color: #ecd3a0 }
+.remark b, strong { font-style: normal }
+strong { color: #8fd8e2 }
+.doubtful, .entry > .remark { border-color: #f0a9a0 }
+.doubtful strong { color: #f0a9a0 }
+
+.instead { display: grid; gap: 0.2rem; margin: 0 }
+.instead figcaption { margin: 0; color: inherit; font-size: 0.88rem; text-align: center }
+.instead .dish { border-bottom: 2px dashed #c9973f }
+
 /* --sink is 1 when the left pan is down, and -1 when the right one is. */
 .pans {
   --sink: 0;
@@ -64,6 +85,6 @@ svg { fill: #2aa5b4; stroke: #c9973f; stroke-width: 2.5; stroke-linecap: round }
 circle { stroke-width: 1 }
 
 @media (max-width: 36rem) {
-  li { padding-inline: 0.6rem }
+  li, .remark { padding-inline: 0.5rem }
   .pans { grid-template-columns: minmax(0, 1fr) 2rem minmax(0, 1fr); gap: 0.2rem; font-size: 0.62rem }
 }

@@ -1,13 +1,37 @@
 // One try, as it's written in the casebook.
 import ./balance { Load, Tilt, positions_on }
+import ./game
+import ./hindsight { Haste, Judgment, haste, judge }
 import ./history { PastTry }
 import ./inquiry { Plea, letters_of }
 import ./ledger { Strips }
-import ./phrases { past_tilt, reason_phrase, verdict_phrase }
+import ./phrases { doubt_phrase, past_tilt, reason_phrase, unspent_phrase, unseen_tilt, verdict_phrase }
 import ./slate { FaultMarks }
 import ./words { Flaw }
 
+// Long enough for the page to be drawn, and to hear a press.
+const breath = 20ms
+
 pub view Entry(past: PastTry) {
+  var judgments = List<Judgment>()
+  var hasty: Haste? = none
+
+  // Each remark takes a search or more, so the try is drawn first, and they follow one at a time.
+  task think_back {
+    run while game.has_apprentice
+    restart on past
+
+    @judgments.clear()
+    @hasty = none
+    for at in 0..past.weighings.size {
+      await sleep(breath)
+      @judgments.push(judge(past, at))
+    }
+
+    await sleep(breath)
+    @hasty = haste(past)
+  }
+
   <article class="entry">
     <header>
       <h4>"Try {past.number}"</h4>
@@ -23,6 +47,7 @@ pub view Entry(past: PastTry) {
             <Letters plea={past.plea} suspects={past.left_after(i + 1)}/>
             "."
           </p>
+          if game.has_apprentice { <Remark past={past} came={weighing.tilt} judgment={@judgments.get(i)}/> }
         </li>
       }
     </ol>
@@ -30,7 +55,41 @@ pub view Entry(past: PastTry) {
       "You named {Char(past.named)}. The false letter was {Char(past.false_letter)}."
       if past.verdict == :mistaken { " {reason_phrase(past.named, past.reason())}" }
     </p>
+    if game.has_apprentice and @hasty is some(Haste { unspent, instead }) {
+      <div class="remark">
+        <p>"Salim: " <i>"“{unspent_phrase(unspent)}”"</i></p>
+        if instead is some(load) { <Instead words={past.plea.words} load={load}/> }
+      </div>
+    }
   </article>
+}
+
+view Remark(past: PastTry, came: Tilt, judgment: Judgment?) {
+  <div class="remark" class.doubtful={judgment is some(:doubtful(_))}>
+    match judgment {
+      none => <p class="muted">"Salim is thinking it over…"</p>
+      some(:sure) => <p>"Salim: " <i>"“" <strong>"Sure."</strong> " No tilt would have left it to luck.”"</i></p>
+      some(:doubtful(doubt)) => {
+        <p>
+          "Salim: "
+          <i>
+            "“" <strong>"Doubtful."</strong>
+            if doubt.tilt == came { " It left " } else { " {unseen_tilt(doubt.tilt)}, it would have left " }
+            <Letters plea={past.plea} suspects={doubt.suspects}/>
+            "{doubt_phrase(doubt)}”"
+          </i>
+        </p>
+        if doubt.instead is some(load) { <Instead words={past.plea.words} load={load}/> }
+      }
+    }
+  </div>
+}
+
+view Instead(words: [Text], load: Load) {
+  <figure class="instead">
+    <figcaption>"He would have weighed"</figcaption>
+    <Pans words={words} load={load} tilt={none}/>
+  </figure>
 }
 
 // A load in glass. One that was never weighed has no tilt.

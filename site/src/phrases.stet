@@ -1,6 +1,7 @@
 // The sentences in which the page reports on an inquiry.
 import ./bakers { Baker }
 import ./balance { Load, Place, Tilt }
+import ./hindsight { Doubt }
 import ./history { Reason }
 import ./inquiry { Inquiry, Verdict, is_settled, letters_of }
 import ./strategy { sends_apart, sure_load }
@@ -78,6 +79,23 @@ pub table past_tilt(tilt: Tilt) -> Str {
   :left  => "The left pan sank"
   :level => "The beam stayed level"
   :right => "The right pan sank"
+}
+
+pub table unseen_tilt(tilt: Tilt) -> Str {
+  :left  => "Had the left pan sunk"
+  :level => "Had the beam stayed level"
+  :right => "Had the right pan sunk"
+}
+
+// Ends the sentence that lists a doubt's letters.
+pub fn doubt_phrase(doubt: Doubt) -> Text {
+  if not doubt.has_too_many() { return ". I can’t see a sure way from there." }
+  if doubt.remaining == 0 { return ", too many with no weighings left." }
+  ", too many for {doubt.remaining.with_noun("weighing", "weighings")}."
+}
+
+pub fn unspent_phrase(unspent: Int) -> Text {
+  "{unspent.with_noun("weighing", "weighings")} went unspent."
 }
 
 pub fn reason_phrase(named: Letter, reason: Reason) -> Text {

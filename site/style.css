@@ -33,7 +33,7 @@ h1, h2, h3 { font-weight: 400 }
 .muted { color: var(--faded) }
 
 /* A screen's heading takes the focus for a screen reader's sake, and isn't a control. */
-:is(h1, h2):focus-visible { outline: none }
+:is(h1, h2, h4):focus-visible { outline: none }
 
 button:not(.plain, .small), input[inputmode] { min-height: 2.6rem }
 button:not(.plain, .ghost, .primary, .danger) { border: 1px solid #e6b45570; background: #ffffff0d }

@@ -1,6 +1,6 @@
 import icons { Icon }
 import widgets/dialog
-import ./casebook { Casebook }
+import ./casebook { Bookmark, Casebook }
 import ./finale { Finale }
 import ./game
 import ./help { Help }
@@ -21,16 +21,16 @@ view Page() {
 }
 
 view Walk(scene: Scene, morning: Int) {
-  var is_reading = false
+  var bookmark: Bookmark? = none
 
-  <TopBar morning={morning} on.read={@is_reading = true}/>
+  <TopBar morning={morning} on.read={@bookmark = :last_part}/>
 
   // The key gives each try at each stall a fresh screen, with empty pans.
-  <Screen scene={scene} key="{morning} {scene.catches.size} {scene.apologies}"/>
-  if @is_reading { <Casebook scene={scene} on.close={@is_reading = false}/> }
+  <Screen scene={scene} on.read={@bookmark = value} key="{morning} {scene.catches.size} {scene.apologies}"/>
+  if @bookmark is some(bookmark) { <Casebook scene={scene} bookmark={bookmark} on.close={@bookmark = none}/> }
 }
 
-view Screen(scene: Scene) {
+view Screen(scene: Scene, on.read: Bookmark) {
   live is_named = scene.finding is not none
 
   task start_at_top {
@@ -41,12 +41,12 @@ view Screen(scene: Scene) {
 
   if scene.baker is some(baker) and scene.inquiry is some(inquiry) {
     if scene.finding is some(finding) {
-      <Outcome scene={scene} baker={baker} finding={finding}/>
+      <Outcome scene={scene} baker={baker} finding={finding} on.look_back={on.read(:last_try)}/>
     } else {
       <Stall scene={scene} baker={baker} inquiry={inquiry}/>
     }
   } else {
-    <Finale scene={scene}/>
+    <Finale scene={scene} on.read={on.read(:part_of(value))}/>
   }
 }
 

@@ -9,6 +9,9 @@ import ./phrases { unkept_note, verdict_phrase }
 import ./portrait { Portrait }
 import ./scene { Scene }
 
+// Where the casebook opens.
+pub type Bookmark = last_part | last_try | part_of(Baker)
+
 fn bakers_with_parts(scene: Scene) -> List<Baker> {
   has_named_here = scene.apologies > 0 or scene.finding is not none
   Baker.all.filter(baker => {
@@ -16,10 +19,17 @@ fn bakers_with_parts(scene: Scene) -> List<Baker> {
   })
 }
 
-pub view Casebook(scene: Scene, on.close) {
-  var chosen: Baker? = none
+pub view Casebook(scene: Scene, bookmark: Bookmark, on.close) {
+  var chosen = if bookmark is :part_of(baker) { baker } else { bakers_with_parts(scene).last() }
   live bakers = bakers_with_parts(scene)
   live selected = @bakers.first_where(baker => baker == @chosen) else @bakers.last()
+
+  task look_back {
+    if bookmark != :last_try { return }
+    past = game.part(@selected else return)?.tries.last() else return
+    Window.scroll_to_row("tries", "{past.number}", 0.0)
+    Window.focus("try-{past.number}")
+  }
 
   <Dialog class="casebook" aria-label="The casebook" on.close={on.close()}>
     <header class="cover">
@@ -72,7 +82,9 @@ view BakersPart(part: Part) {
     }
   </header>
   if part.unkept > 0 { <p class="unkept">{unkept_note(part.unkept)}</p> }
-  for i, past in part.tries key i row_height 360 { <Entry past={past}/> }
+  <div id="tries">
+    for past in part.tries key past.number row_height 480 { <Entry past={past}/> }
+  </div>
   if part.confession is some(confession) { <Story confession={confession}/> }
 }
 

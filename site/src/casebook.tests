@@ -1,7 +1,7 @@
 import test_tabs { BrowserTab, css, open_tab, wait }
 import ./history { arriving_at, played }
 import ./playing { begin_morning_one, load_pans, name, save, spelled, weigh }
-import ./round { Round, Visit }
+import ./round { Round, Visit, answer_at }
 
 with test_tabs
 
@@ -63,7 +63,7 @@ test "a try shows its paid weighings and not its repeats, and a catch adds the s
   load_pans(tab, "eat", "sit")
   weigh(tab, "eat", "rest")
   name(tab, "I")
-  tab.click("Casebook")
+  tab.click("Look back")
   expect_dawud_proved(tab)
 }
 
@@ -74,7 +74,7 @@ test "mistakes are kept in order, each with its reason, and outlast a reload" {
   weigh(tab, "here", "rest")
   for letter in ["A", "I"] {
     name(tab, letter)
-    tab.click("Casebook")
+    tab.click("Look back")
     expect not has_story(tab, :dawud)
     tab.click("Close")
     tab.click("Hear the plea again")
@@ -252,6 +252,65 @@ test "an older save's mistakes at the present stall are said not to have been ke
   expect read(tab, ".unkept")
     == ["Tries 1 and 2 came before the casebook, so their weighings weren’t kept."]
   expect read(tab, ".entry").is_empty() and not has_story(tab, :dawud)
+}
+
+test "on the last screen a lucky catch is called so, and each baker opens their own part" {
+  set_time_limit(120s)
+  var round = played(arriving_at(:dawud), "", 'I')
+  round.move_on()
+  tab = open_round(played(round, "", 'N'))
+  tab.click("Close the ledger")
+  expect tab.texts(css(".bakers li"))[5] == "I Dawud lucky"
+  for baker in [Baker.dawud, Baker.yusuf] {
+    tab.click(css(".bakers li:nth-child({Int(baker) + 1}) button"))
+    expect read(tab, "h3") == [baker.called] and has_story(tab, baker)
+    tab.click("Close")
+  }
+
+  tab.click("Walk another morning")
+  tab.click("Begin the round")
+  tab.click("Casebook")
+  expect_empty(tab)
+}
+
+// The inspector has just made the last of this many mistakes at Dawud's.
+fn after_mistakes(count: Int) -> Round {
+  var round = arriving_at(:dawud)
+  for apologies in 0..count {
+    round.move_on()
+    wrong = if answer_at(1, :dawud, apologies: apologies) == 'A' { u8('E') } else { u8('A') }
+    round = played(round, "L.R. L..R", wrong)
+  }
+
+  round
+}
+
+test "looking back shows the try that has just ended, however many came before it" {
+  set_time_limit(120s)
+  count = each(1, 2, 3, 300)
+  tab = open_round(after_mistakes(count))
+  (width, height) = each((360, 640), (1280, 800))
+  tab.resize(width, height)
+  tab.click("Look back")
+  wait(2s)
+  heading = css("#try-{count}")
+  (leaf, found) = (tab.bounding_box(css(".leaf")), tab.bounding_box(heading))
+  expect tab.is_focused(heading) and leaf.y <= found.y <= leaf.y + leaf.height / 2.0
+  expect read(tab, ".entry").size < 10
+}
+
+test "the keyboard opens the casebook, turns its parts, and comes back to where it was" {
+  set_time_limit(120s)
+  tab = open_round(after_mistakes(1))
+  opener = each("Casebook", "Look back")
+  tab.press_in(css("button", text: opener), "enter")
+  expect tab.count(css(".casebook :focus")) == 1
+  tab.press_in(css("[aria-selected=true]"), "left")
+  expect read(tab, "h3") == ["Farrukh"]
+  tab.press("tab")
+  expect tab.is_focused(css(".leaf"))
+  tab.press("escape")
+  expect tab.is_focused(css("button", text: opener))
 }
 
 test "the rules mention the casebook" {

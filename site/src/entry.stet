@@ -34,7 +34,7 @@ pub view Entry(past: PastTry) {
 
   <article class="entry">
     <header>
-      <h4>"Try {past.number}"</h4>
+      <h4 id="try-{past.number}" tabindex="-1">"Try {past.number}"</h4>
       <p class="verdict {past.verdict.name}">{verdict_phrase(past.verdict)}</p>
     </header>
     if past.weighings.is_empty() { <p class="muted">"Nothing was weighed."</p> }

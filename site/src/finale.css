@@ -12,6 +12,9 @@
 }
 
 .bakers li { margin: 0 }
+.bakers button { display: block; width: 100%; font: inherit; text-align: center; transition: translate 0.15s }
+.bakers button:hover { translate: 0 -3px; color: var(--brass) }
+.bakers small { display: block; color: var(--faded); font-size: inherit; font-style: italic }
 
 .bakers b {
   position: relative;

@@ -7,7 +7,7 @@ import ./portrait { Portrait }
 import ./round { Catch }
 import ./scene { Scene }
 
-pub view Finale(scene: Scene) {
+pub view Finale(scene: Scene, on.read: Baker) {
   <main class="spread">
     <CityWindow caught={scene.caught}/>
     <div class="tale">
@@ -21,14 +21,19 @@ pub view Finale(scene: Scene) {
       <ol class="bakers">
         for i, caught in scene.catches key i {
           <li>
-            <Portrait baker={Baker.all[i]}/>
-            <b class.lucky={not caught.is_certain}>"{Char(caught.letter)}"</b>
-            {Baker.all[i].called}
+            // Like Onward, this ignores the second half of a double click.
+            <button class="plain" on.click={if event.click_count < 2 { on.read(Baker.all[i]) }}>
+              <Portrait baker={Baker.all[i]}/>
+              <b class.lucky={not caught.is_certain}>"{Char(caught.letter)}"</b>
+              {Baker.all[i].called}
+              if not caught.is_certain { <small>"lucky"</small> }
+            </button>
           </li>
         }
       </ol>
+      <small class="muted">"Choose a baker to read their part of the casebook."</small>
       <p class="summary">{summary(scene.catches)}</p>
-      <Onward on.press={game.abandon()}>"Walk another morning"</Onward>
+      <div><Onward on.press={game.abandon()}>"Walk another morning"</Onward></div>
     </div>
   </main>
 }

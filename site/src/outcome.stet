@@ -3,12 +3,12 @@ import ./bakers { Baker }
 import ./city_window { CityWindow }
 import ./game
 import ./inquiry { Finding }
-import ./onward { Onward }
+import ./onward { LookBack, Onward }
 import ./phrases { verdict_phrase }
 import ./portrait { Portrait }
 import ./scene { Scene }
 
-pub view Outcome(scene: Scene, baker: Baker, finding: Finding) {
+pub view Outcome(scene: Scene, baker: Baker, finding: Finding, on.look_back) {
   live is_caught = finding.verdict != :mistaken
 
   <main class="spread">
@@ -19,6 +19,18 @@ pub view Outcome(scene: Scene, baker: Baker, finding: Finding) {
       } else {
         <Apology baker={baker} finding={finding}/>
       }
+      <div class="row">
+        <Onward on.press={game.move_on()}>
+          if not @is_caught {
+            "Hear the plea again"
+          } else if Baker.all.last() == baker {
+            "Close the ledger"
+          } else {
+            "Walk on"
+          }
+        </Onward>
+        <LookBack on.press={on.look_back()}/>
+      </div>
     </div>
   </main>
 }
@@ -41,9 +53,6 @@ view Confession(baker: Baker, finding: Finding) {
   />
   <p>{baker.story().reason}</p>
   <p class="ruling">{baker.story().ruling}</p>
-  <Onward on.press={game.move_on()}>
-    if Baker.all.last() == baker { "Close the ledger" } else { "Walk on" }
-  </Onward>
 }
 
 view Apology(baker: Baker, finding: Finding) {
@@ -56,5 +65,4 @@ view Apology(baker: Baker, finding: Finding) {
     "You beg pardon, sweep the counter, and ask to hear it all once more. "
     "The words will fall the same, but a different letter will be false."
   </p>
-  <Onward on.press={game.move_on()}>"Hear the plea again"</Onward>
 }

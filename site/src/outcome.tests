@@ -70,8 +70,10 @@ test "the last baker's letter is heavy, and the last screen adds up the round" {
   expect tab.is_visible("The N is heavy.")
   tab.click("Close the ledger")
   expect tab.count(css(".pane.lit")) == 7 and tab.texts(css(".seal")).join("") == "CEEHRIN"
-  expect tab.texts(css(".bakers li"))
-    == ["C Yusuf", "E Maryam", "E Zaynab", "H Ishaq", "R Farrukh", "I Dawud", "N Umm Khalil"]
+  expect tab.texts(css(".bakers li")) == [
+    "C Yusuf lucky", "E Maryam lucky", "E Zaynab lucky", "H Ishaq lucky", "R Farrukh lucky",
+    "I Dawud", "N Umm Khalil lucky",
+  ]
   expect tab.is_visible("1 of 7 proved by the balance, with 3 weighings and 0 apologies.")
   expect tab.texts(css(".bakers b:not(.lucky)")) == ["I"]
   tab.click("Walk another morning")
@@ -155,8 +157,8 @@ test "the second half of a slow double click doesn't skip a story" {
 
   // By now only Onward's own guard stands in the way. A click's detail is its count.
   wait(1s)
-  tab.fire_event("Walk on", "click", detail: each("2", "3"))
-  expect tab.is_visible("The C is hollow.")
+  tab.fire_event(each("Walk on", "Look back"), "click", detail: each("2", "3"))
+  expect tab.is_visible("The C is hollow.") and tab.count(css("dialog")) == 0
   tab.fire_event("Walk on", "click", detail: "1")
   expect tab.is_visible("Maryam")
 }

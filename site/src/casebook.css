@@ -48,7 +48,7 @@
 .thumbs :global(.portrait) { width: 2.4rem; height: auto }
 
 .leaf, .blank { margin: 0; padding: 1.25rem 2rem 2rem; overflow-y: auto; background: #1b1832 }
-.leaf { flex: 1; min-height: 0; overscroll-behavior: contain; outline-offset: -3px }
+.leaf { flex: 1; container-type: size; overscroll-behavior: contain; outline-offset: -3px }
 .blank { padding-block: 3rem; font-size: 1.18rem; font-style: italic; text-align: center }
 
 .who { display: grid; gap: 0.2rem; padding-bottom: 1.1rem }
@@ -58,6 +58,11 @@
 
 .story { display: grid; gap: 0.7rem; padding-top: 1.25rem; border-top: 3px double #8a6a3c }
 .story h4 { margin: -0.5rem 0 0; font-size: 1.6rem; font-weight: 400 }
+
+/* There's room for the last try to be scrolled to the top, where remarks that come in above it
+   can't push it out of sight. */
+.several:last-child :global(.last) { min-height: calc(100cqh + 2rem) }
+.several + .story { min-height: calc(100cqh - 6rem); align-content: start }
 
 @media (max-width: 36rem), (max-height: 30rem) {
   .casebook:has(.leaf) { width: 100vw; height: 100dvh; max-height: none; border: 0; border-radius: 0 }

@@ -26,9 +26,12 @@ pub view Casebook(scene: Scene, bookmark: Bookmark, on.close) {
 
   task look_back {
     if bookmark != :last_try { return }
-    past = game.part(@selected else return)?.tries.last() else return
-    Window.scroll_to_row("tries", "{past.number}", 0.0)
-    Window.focus("try-{past.number}")
+    number = scene.apologies + 1
+
+    // This goes a little past the top of the try. If a sliver of the one above showed, the browser
+    // would hold that one still as its remarks came in.
+    Window.scroll_to_row("tries", "{number}", 2.0)
+    Window.focus("try-{number}")
   }
 
   <Dialog class="casebook" aria-label="The casebook" on.close={on.close()}>
@@ -73,6 +76,8 @@ pub view Casebook(scene: Scene, bookmark: Bookmark, on.close) {
 }
 
 view BakersPart(part: Part) {
+  live last_number = part.tries.last()?.number
+
   <header class="who">
     <h3>{part.baker.called}</h3>
     <p class="eyebrow">{part.baker.story().trade}</p>
@@ -82,8 +87,10 @@ view BakersPart(part: Part) {
     }
   </header>
   if part.unkept > 0 { <p class="unkept">{unkept_note(part.unkept)}</p> }
-  <div id="tries">
-    for past in part.tries key past.number row_height 480 { <Entry past={past}/> }
+  <div id="tries" class.several={part.tries.size > 1}>
+    for past in part.tries key past.number row_height 480 {
+      <Entry past={past} is_last={past.number == @last_number}/>
+    }
   </div>
   if part.confession is some(confession) { <Story confession={confession}/> }
 }

@@ -273,13 +273,14 @@ test "on the last screen a lucky catch is called so, and each baker opens their 
   expect_empty(tab)
 }
 
-// The inspector has just made the last of this many mistakes at Dawud's.
+// The inspector has just made the last of this many mistakes at Dawud's. It's the shortest, so it's
+// easily pushed out of sight as Salim's remarks on the others come in.
 fn after_mistakes(count: Int) -> Round {
   var round = arriving_at(:dawud)
   for apologies in 0..count {
     round.move_on()
     wrong = if answer_at(1, :dawud, apologies: apologies) == 'A' { u8('E') } else { u8('A') }
-    round = played(round, "L.R. L..R", wrong)
+    round = played(round, if apologies == count - 1 { "" } else { "L.R. L..R" }, wrong)
   }
 
   round
@@ -288,14 +289,19 @@ fn after_mistakes(count: Int) -> Round {
 test "looking back shows the try that has just ended, however many came before it" {
   set_time_limit(120s)
   count = each(1, 2, 3, 300)
-  tab = open_round(after_mistakes(count))
+
+  // The third is made a catch, so that a story follows it.
+  var round = after_mistakes(count)
+  if count == 3 { round.visit.named = 'R' }
+  tab = open_round(round)
   (width, height) = each((360, 640), (1280, 800))
   tab.resize(width, height)
   tab.click("Look back")
   wait(2s)
   heading = css("#try-{count}")
   (leaf, found) = (tab.bounding_box(css(".leaf")), tab.bounding_box(heading))
-  expect tab.is_focused(heading) and leaf.y <= found.y <= leaf.y + leaf.height / 2.0
+  reach = if count == 1 { leaf.height / 2.0 } else { 60.0 }
+  expect tab.is_focused(heading) and leaf.y <= found.y <= leaf.y + reach
   expect read(tab, ".entry").size < 10
 }
 
@@ -327,7 +333,7 @@ test "on a phone, the top bar and the casebook fit, even with a heap of long wor
   tab.click("Casebook")
   wait(1s)
   expect tab.count(css(".entry li > .pans .glass")) == 23
-  for selector in [".casebook", ".cover", ".leaf", ".entry li > .pans .dish.right"] {
+  for selector in [".casebook", ".cover", ".leaf", ".entry li > .pans"] {
     expect not tab.overflows_horizontally(css(selector))
   }
 }

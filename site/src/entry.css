@@ -1,4 +1,11 @@
-.entry { display: grid; gap: 0.8rem; padding: 1rem 0 1.25rem; border-top: 1px solid var(--rule) }
+.entry {
+  display: grid;
+  gap: 0.8rem;
+  align-content: start;
+  padding: 1rem 0 1.25rem;
+  border-top: 1px solid var(--rule);
+}
+
 header { display: flex; gap: 0.75rem; align-items: center; justify-content: space-between }
 h4 { margin: 0; font-size: 1.3rem; font-weight: 400 }
 
@@ -82,9 +89,12 @@ strong { color: #8fd8e2 }
 
 svg { fill: #2aa5b4; stroke: #c9973f; stroke-width: 2.5; stroke-linecap: round }
 .arm { stroke: #f8dc92; rotate: calc(var(--sink) * -16deg) }
+.pans em { justify-self: center; font-size: 0.88rem }
 circle { stroke-width: 1 }
 
 @media (max-width: 36rem) {
   li, .remark { padding-inline: 0.5rem }
-  .pans { grid-template-columns: minmax(0, 1fr) 2rem minmax(0, 1fr); gap: 0.2rem; font-size: 0.62rem }
+  .pans { grid-template-columns: 1fr auto 1fr; gap: 0.2rem; font-size: 0.68rem }
+  .pans svg { width: 2rem }
+  .pans em { font-size: 0.72rem }
 }

@@ -12,7 +12,7 @@ import ./words { Flaw }
 // Long enough for the page to be drawn, and to hear a press.
 const breath = 20ms
 
-pub view Entry(past: PastTry) {
+pub view Entry(past: PastTry, is_last: Bool) {
   var judgments = List<Judgment>()
   var hasty: Haste? = none
 
@@ -32,7 +32,7 @@ pub view Entry(past: PastTry) {
     @hasty = haste(past)
   }
 
-  <article class="entry">
+  <article class="entry" class.last={is_last}>
     <header>
       <h4 id="try-{past.number}" tabindex="-1">"Try {past.number}"</h4>
       <p class="verdict {past.verdict.name}">{verdict_phrase(past.verdict)}</p>
@@ -92,15 +92,19 @@ view Instead(words: [Text], load: Load) {
   </figure>
 }
 
-// A load in glass. One that was never weighed has no tilt.
+// A load in glass. One that was never weighed gets no beam, which would be taken for a level one.
 view Pans(words: [Text], load: Load, tilt: Tilt?) {
   <div class="pans" data-tilt={tilt?.name}>
     <div class="dish left"><Strips words={words} positions={positions_on(load, :left)}/></div>
-    <svg viewBox="-24 -16 48 40" role="img" aria-label="against">
-      <path class="post" d="M0 0v21M-8 22h16"/>
-      <path class="arm" d="M-22 0h44M0 0v-12"/>
-      <circle r="3.5"/>
-    </svg>
+    if tilt is none {
+      <em>"against"</em>
+    } else {
+      <svg viewBox="-24 -16 48 40" role="img" aria-label="against">
+        <path d="M0 0v21M-8 22h16"/>
+        <path class="arm" d="M-22 0h44M0 0v-12"/>
+        <circle r="3.5"/>
+      </svg>
+    }
     <div class="dish right"><Strips words={words} positions={positions_on(load, :right)}/></div>
   </div>
 }

@@ -26,8 +26,14 @@ view Walk(scene: Scene, morning: Int) {
   <TopBar morning={morning} on.read={@bookmark = :last_part}/>
 
   // The key gives each try at each stall a fresh screen, with empty pans.
-  <Screen scene={scene} on.read={@bookmark = value} key="{morning} {scene.catches.size} {scene.apologies}"/>
-  if @bookmark is some(bookmark) { <Casebook scene={scene} bookmark={bookmark} on.close={@bookmark = none}/> }
+  <Screen
+    scene={scene}
+    on.read={@bookmark = value}
+    key="{morning} {scene.catches.size} {scene.apologies}"
+  />
+  if @bookmark is some(bookmark) {
+    <Casebook scene={scene} bookmark={bookmark} on.close={@bookmark = none}/>
+  }
 }
 
 view Screen(scene: Scene, on.read: Bookmark) {

@@ -5,7 +5,9 @@ import ./hindsight { Haste, Judgment, haste, judge }
 import ./history { PastTry }
 import ./inquiry { Plea, letters_of }
 import ./ledger { Strips }
-import ./phrases { doubt_phrase, past_tilt, reason_phrase, unspent_phrase, unseen_tilt, verdict_phrase }
+import ./phrases {
+  doubt_phrase, past_tilt, reason_phrase, unspent_phrase, unseen_tilt, verdict_phrase,
+}
 import ./slate { FaultMarks }
 import ./words { Flaw }
 
@@ -47,7 +49,9 @@ pub view Entry(past: PastTry, is_last: Bool) {
             <Letters plea={past.plea} suspects={past.left_after(i + 1)}/>
             "."
           </p>
-          if game.has_apprentice { <Remark past={past} came={weighing.tilt} judgment={@judgments.get(i)}/> }
+          if game.has_apprentice {
+            <Remark past={past} came={weighing.tilt} judgment={@judgments.get(i)}/>
+          }
         </li>
       }
     </ol>
@@ -68,13 +72,19 @@ view Remark(past: PastTry, came: Tilt, judgment: Judgment?) {
   <div class="remark" class.doubtful={judgment is some(:doubtful(_))}>
     match judgment {
       none => <p class="muted">"Salim is thinking it over…"</p>
-      some(:sure) => <p>"Salim: " <i>"“" <strong>"Sure."</strong> " No tilt would have left it to luck.”"</i></p>
+      some(:sure) => <p>
+        "Salim: " <i>"“" <strong>"Sure."</strong> " No tilt would have left it to luck.”"</i>
+      </p>
       some(:doubtful(doubt)) => {
         <p>
           "Salim: "
           <i>
             "“" <strong>"Doubtful."</strong>
-            if doubt.tilt == came { " It left " } else { " {unseen_tilt(doubt.tilt)}, it would have left " }
+            if doubt.tilt == came {
+              " It left "
+            } else {
+              " {unseen_tilt(doubt.tilt)}, it would have left "
+            }
             <Letters plea={past.plea} suspects={doubt.suspects}/>
             "{doubt_phrase(doubt)}”"
           </i>
@@ -114,7 +124,9 @@ view Letters(plea: Plea, suspects: [Flaw]) {
   live letters = letters_of(suspects)
 
   for i, letter in @letters key i {
-    if i > 0 { if i == @letters.size - 1 { " and " } else { ", " } }
+    if i > 0 {
+      if i == @letters.size - 1 { " and " } else { ", " }
+    }
     <b>
       "{Char(letter)}"
       if plea.faults.size > 1 { <FaultMarks letter={letter} suspects={suspects}/> }

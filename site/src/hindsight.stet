@@ -1,5 +1,5 @@
 // What Salim makes of a try that's over. He judges each weighing by what was known before it.
-import ./balance { Load, Tilt, explaining }
+import ./balance { Load, Place, Tilt, explaining }
 import ./history { PastTry }
 import ./inquiry { is_settled, letters_of }
 import ./strategy { is_solvable, sure_load }
@@ -20,9 +20,32 @@ fn sees_a_way(words: [Text], suspects: [Flaw], weighings: Size) -> Bool {
   is_settled(suspects) or sure_load(words, suspects, weighings) is not none
 }
 
+// Whether the letter can be found in this many weighings, of which this load is the first, whatever
+// the beam does.
+spec fn needs_no_luck(words: [Text], suspects: [Flaw], load: [Place], weighings: Int) -> Bool {
+  weighings > 0 and every seen: Tilt {
+    is_solvable(words, explaining(words, suspects, load, seen), weighings - 1)
+  }
+}
+
 // Judges the weighing at this position, counting from 0.
 pub fn judge(past: PastTry, at: Size) -> Judgment {
   require at < past.weighings.size
+  spec known = past.left_after(at)
+  spec in_hand = past.plea.allowed_weighings - at
+  spec weighed = past.weighings[at].load
+  claim if result == :sure { needs_no_luck(past.plea.words, known, weighed, in_hand) }
+  claim if result is :doubtful(doubt) and doubt.instead is some(load) {
+    needs_no_luck(past.plea.words, known, load, in_hand)
+  }
+
+  // A doubt is about a tilt that could have come, and would have left several letters.
+  claim if result is :doubtful(doubt) {
+    doubt.suspects == explaining(past.plea.words, known, weighed, doubt.tilt)
+      and doubt.remaining == in_hand - 1
+      and not is_settled(doubt.suspects)
+      and sure_load(past.plea.words, doubt.suspects, doubt.remaining) is none
+  }
 
   (words, weighing) = (past.plea.words, past.weighings[at])
   before = past.left_after(at)
@@ -45,6 +68,12 @@ pub fn judge(past: PastTry, at: Size) -> Judgment {
 pub fn Doubt.has_too_many(self) -> Bool { letters_of(@suspects).size > 3.pow(@remaining) }
 
 pub fn haste(past: PastTry) -> Haste? {
+  spec known = past.left_after(past.weighings.size)
+  spec in_hand = past.plea.allowed_weighings - past.weighings.size
+  claim (result is not none) == (in_hand > 0 and not is_settled(known))
+  claim if result is some(hasty) { hasty.unspent == in_hand }
+  claim if result?.instead is some(load) { needs_no_luck(past.plea.words, known, load, in_hand) }
+
   suspects = past.left_after(past.weighings.size)
   unspent = past.plea.allowed_weighings - past.weighings.size
   if unspent == 0 or is_settled(suspects) { return none }

@@ -258,6 +258,15 @@ pub proof fn keeps_the_secret(one: Round, other: Round, baker: Baker) {
 
 // Works out again what a try showed, for the casebook.
 fn retell(seed: Int, baker: Baker, kept: KeptTry) -> PastTry {
+  claim result.number == kept.apologies + 1 and result.named == kept.named
+  claim result.false_letter == false_letter(seed, baker, kept.apologies).letter
+
+  claim result.plea == baker.plea()
+    and result.ruled_out == shown_letter(seed, baker, kept.apologies)
+
+  // Even in an edited save, no tilt is false.
+  claim explains(false_letter(seed, baker, kept.apologies), baker.plea().words, result.weighings)
+
   (plea, truth) = (baker.plea(), false_letter(seed, baker, kept.apologies))
   ruled_out = shown_letter(seed, baker, kept.apologies)
   loads = kept.loads.map(marks => from_marks(marks))
@@ -284,6 +293,10 @@ fn Round.finished_tries(self) -> List<KeptTry> {
   if @named_try() is some(kept) { @tries + [kept] } else { @tries }
 }
 
+fn Round.tries_at(self, baker: Baker) -> List<KeptTry> {
+  @finished_tries().filter(kept => kept.stall == Int(baker))
+}
+
 fn Round.confession(self, baker: Baker) -> Confession? {
   letter = try @caught().get(Int(baker))
   is_certain = match @catches.get(Int(baker)) {
@@ -300,14 +313,86 @@ fn Round.tries_behind(self, baker: Baker) -> Int {
   if @baker() == baker { @visit.apologies } else { 0 }
 }
 
+// Whether the try that came after this many apologies has ended in the naming of a letter.
+spec fn is_over(round: Round, baker: Baker, apologies: Int) -> Bool {
+  if Int(baker) != round.catches.size { return Int(baker) < round.catches.size }
+  apologies < round.visit.apologies
+    or (apologies == round.visit.apologies and round.visit.named is not none)
+}
+
 pub fn Round.part(self, baker: Baker) -> Part {
-  kept = @finished_tries().filter(other => other.stall == Int(baker))
+  claim result.tries.size == @tries_at(baker).size
+  claim every i, kept in @tries_at(baker) { result.tries[i] == retell(@seed, baker, kept) }
+  claim every past in result.tries { is_over(self, baker, past.number - 1) }
+
+  // A baker's story and fault are told just when their pane is lit.
+  claim (result.confession is not none) == (Int(baker) < @caught().size)
+  claim if result.confession is some(told) {
+    told.flaw == Flaw { letter: @caught()[Int(baker)], fault: baker.fault }
+      and told.story == baker.story()
+  }
+
+  kept = @tries_at(baker)
   Part {
     baker,
     unkept: kept.first()?.apologies else @tries_behind(baker),
     tries: kept.map(other => retell(@seed, baker, other)),
     confession: @confession(baker),
   }
+}
+
+// Once a letter is named, the baker's part ends with that try, just as its scene shows it. Naming
+// leaves only loads that were paid for.
+pub proof fn is_written_as_played(round: Round, baker: Baker, inquiry: Inquiry, finding: Finding) {
+  require round.baker() == baker and round.inquiry() == inquiry and round.finding() == finding
+  require paid_for(baker.plea(), round.visit.loads) == round.visit.loads
+  require round.part(baker) returns _
+  claim round.part(baker).tries.last() is some(past)
+    and past.number == round.visit.apologies + 1
+    and past.plea == inquiry.plea
+    and past.ruled_out == inquiry.ruled_out
+    and past.weighings == inquiry.weighings
+    and past.named == finding.named
+    and past.false_letter == finding.truth.letter
+    and past.verdict == finding.verdict
+
+  if round.named_try() is some(kept) {
+    prove round.tries_at(baker).last() == kept
+    prove kept.loads.map(marks => from_marks(marks)) == round.visit.loads
+    spec past = retell(round.seed, baker, kept)
+    prove round.part(baker).tries.last() == past
+    prove every load in round.visit.loads { load.size == baker.plea().words.size }
+    prove past.weighings.size == inquiry.weighings.size
+    prove every i in 0..past.weighings.size { past.weighings[i] == inquiry.weighings[i] }
+    prove past.verdict == finding.verdict
+  }
+}
+
+// What every move claims of the casebook: that it can only add to the end.
+spec fn only_adds(before: Round, after: Round) -> Bool {
+  (earlier, later) = (before.finished_tries(), after.finished_tries())
+  after.seed == before.seed and earlier.size <= later.size and later[..earlier.size] == earlier
+}
+
+pub proof fn a_try_never_changes(before: Round, after: Round, baker: Baker) {
+  require only_adds(before, after)
+  require before.part(baker) returns _ and after.part(baker) returns _
+  claim before.part(baker).tries.size <= after.part(baker).tries.size
+  claim every i, past in before.part(baker).tries { after.part(baker).tries[i] == past }
+}
+
+// The casebook depends on the seed only through the false letters of tries that are over.
+pub proof fn the_casebook_keeps_the_secret(one: Round, other: Round, baker: Baker) {
+  require one.catches == other.catches and one.visit == other.visit and one.tries == other.tries
+  require one.visit.named is none
+  require one.part(baker) returns _ and other.part(baker) returns _
+  require every apologies: Size {
+    if is_over(one, baker, apologies) {
+      false_letter(one.seed, baker, apologies) == false_letter(other.seed, baker, apologies)
+    }
+  }
+
+  claim one.part(baker) == other.part(baker)
 }
 
 pub fn Round.weigh(edit self, load: [Place]) {
@@ -323,6 +408,7 @@ pub fn Round.weigh(edit self, load: [Place]) {
 
   claim identical(self, Round { ..before, visit: Visit { ..before.visit, loads: @visit.loads } })
   claim if old @visit.named is not none { identical(self, old self) }
+  claim only_adds(before, self)
 
   inquiry = @inquiry() else return
   if @visit.named is none and inquiry.refusal(load) is none { @visit.loads.push(load) }
@@ -338,6 +424,8 @@ pub fn Round.toggle_crossed_out(edit self, letter: Letter) {
     ..before,
     visit: Visit { ..before.visit, crossed_out: @visit.crossed_out },
   })
+
+  claim only_adds(before, self)
 
   if @visit.crossed_out.has(letter) {
     @visit.crossed_out.retain(other => other != letter)
@@ -365,6 +453,8 @@ pub fn Round.name(edit self, letter: Letter) {
     @visit.loads == old @visit.loads
   }
 
+  claim only_adds(old self, self)
+
   if @visit.named is not none { return }
   if @inquiry() is some(inquiry) {
     proof paid_loads_stay_paid(inquiry.plea, @visit.loads)
@@ -378,6 +468,7 @@ pub fn Round.name(edit self, letter: Letter) {
 pub fn Round.move_on(edit self) {
   spec before = old self
   claim @seed == before.seed
+  claim only_adds(before, self) and @finished_tries() == before.finished_tries()
   claim @catches.size == old @catches.size + (if old @has_caught_here() { 1 } else { 0 })
   claim if before.finding() is none { identical(self, before) }
   claim if before.baker() is some(baker) and before.visit.named is some(named) {

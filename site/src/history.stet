@@ -2,7 +2,7 @@
 import ./bakers { Baker, Story }
 import ./balance { explaining }
 import ./inquiry { Plea, Verdict, Weighing, explains }
-import ./words { Fault, Flaw, Letter }
+import ./words { Flaw, Letter }
 
 // A try that's over. Like an inquiry, it doesn't hold which way the letter was false.
 pub data PastTry {

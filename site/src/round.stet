@@ -82,15 +82,24 @@ fn Round.truth(self, baker: Baker) -> Flaw {
 // The false letter that the last of this many apologies has shown.
 fn shown_letter(seed: Int, baker: Baker, apologies: Size) -> Letter? {
   require letters_in(baker.plea().words).size >= 2
-  claim (result is none) == (apologies == 0)
-  claim if apologies > 0 { result == false_letter(seed, baker, apologies - 1).letter }
   claim result != false_letter(seed, baker, apologies).letter
 
   if apologies == 0 { return none }
   false_letter(seed, baker, apologies - 1).letter
 }
 
-fn Round.ruled_out(self, baker: Baker) -> Letter? { shown_letter(@seed, baker, @visit.apologies) }
+// The false letter that the latest apology at this stall has shown.
+fn Round.ruled_out(self, baker: Baker) -> Letter? {
+  require letters_in(baker.plea().words).size >= 2
+  claim (result is none) == (@visit.apologies == 0)
+  claim if @visit.apologies > 0 {
+    result == false_letter(@seed, baker, @visit.apologies - 1).letter
+  }
+
+  claim result != @truth(baker).letter
+
+  shown_letter(@seed, baker, @visit.apologies)
+}
 
 // Whether a load may be weighed after the `earlier` ones. The false letter has no say in that.
 spec fn is_allowed(plea: Plea, earlier: [Load], load: [Place]) -> Bool {

@@ -87,6 +87,8 @@ test "mistakes are kept in order, each with its reason, and outlast a reload" {
   expect read(tab, ".entry header") == ["Try 1 A mistake", "Try 2 A mistake", "Try 3 A lucky guess"]
   expect read(tab, ".result")
     == ["The left pan sank, leaving A, I, S and T.", "The beam stayed level, leaving A and I."]
+  expect ["left", "level"].map(tilt => spelled(tab, ".pans[data-tilt={tilt}] .glass"))
+    == [["HERE", "EAT"], ["HERE", "REST"]]
   expect read(tab, ".entry > .muted") == ["Nothing was weighed.", "Nothing was weighed."]
   expect read(tab, ".named") == [
     "You named A. The false letter was I. A could still have been false.",

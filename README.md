@@ -12,6 +12,17 @@ in Chromium.
     stet prove          # proves the claims
     stet release        # writes the site to site/dist
 
+## Open questions
+
+- **Should a stall's letters stop coming round?** Each try takes the next letter of one shuffle, so
+  none returns until all have been false, and then they come in the same order. The apologies always
+  showed this, but the casebook makes it easy to see: after six mistakes at Dawud's, the seventh
+  letter is the one that's missing. It's left as it is, since a new draw would change every
+  morning's letters, and the tilts of saved tries.
+- **Should the slate's marks be hidden until a baker is caught?** "No" against "go" can leave G
+  hollow or N heavy. If the apology then shows N, a reader can tell that it was heavy. The marks are
+  kept, since the tilt and the letter say as much without them.
+
 ## How to play
 
 Tap a word once for the left pan, twice for the right, and a third time to put it back. You can also
@@ -116,13 +127,27 @@ don't rule out a panic.
 - **His last weighing.** While several letters are left, if Salim asks for a weighing that sends
   each a different way, there is one, and the balance would take it. That he asks whenever his
   button would load one is only tested.
+- **The casebook is true to the play.** When a letter is named, the baker's part ends with that
+  try: the ledger's loads and tilts, the letter named, the false letter and the verdict. No move
+  changes or removes a try that's there. The letters left after a weighing are exactly those that
+  fit the tilts up to it. A weighing that's said to have cleared a letter is the one that did.
+  That a repeat which an older page charged for is listed is only tested.
+- **The casebook's secrets.** It has only tries that are over. While a try is in progress, two rounds
+  that differ only in their seed have the same casebook, if their finished tries had the same false
+  letters. A part has its baker's story and fault just when their pane is lit. That the views draw
+  them from nowhere else is only tested.
+- **Salim's remarks.** When he calls a weighing sure, or shows a load, the letter could be found from
+  there in the weighings that remained, whatever the beam did. A doubt is about a tilt that could
+  have come, which leaves several letters and no way that his search finds. He speaks of unspent
+  weighings just when some remained and several letters were left. Which tilt he picks, when he says
+  "too many," and that his load is his button's, are only tested.
 - **A morning** that's typed is the seed, and a blank one is a draw from all 99999. That the form's
   value gets there, and that the seed is saved, is only tested.
 
 No proof says what a view draws, so the secret also rests on three lines of package.stet, which the
 compiler checks. Only `game` may call the round or use storage, and only `round` may use the seed's
-random stream. `game` is trusted to hand out nothing of the round but its scene and its number.
-Someone who copied the shuffle could work a letter out from that number.
+random stream. `game` is trusted to hand out nothing of the round but its scene, its casebook and its
+number. Someone who copied the shuffle could work a letter out from that number.
 
 ## What's only tested
 
@@ -132,26 +157,33 @@ Someone who copied the shuffle could work a letter out from that number.
   changing any word of a plea.
 - That the page itself keeps the secret. At two stalls, a test plays two false letters side by side
   and compares the screens. At one it also compares tooltips, classes and styles, outside the pictures.
-- Saving and loading a round, and sharing one between tabs.
+- Saving and loading a round and its casebook, sharing them between tabs, and opening an older save.
 - All that's drawn or pressed: the beam, the ledger, the slate, the forecast, the window, adding up
-  the last screen's totals, the rest of Salim's advice, dragging by mouse and by finger, slow taps,
-  quick and slow double clicks, and the keyboard's focus.
+  the last screen's totals, the rest of Salim's advice, the casebook's pages, dragging by mouse and
+  by finger, slow taps, quick and slow double clicks, and the keyboard's focus.
 - That every letter of every plea is some morning's false one.
 
 Two things are checked as the page runs: that a typed morning is in range, and that a save can be
-read. A damaged save leads to the first screen. The catches in a save that was edited by hand are
-believed, and so is its count of weighings for a try that's over.
+read. A damaged save leads to the first screen, as does one that keeps a try which isn't over. The
+catches and tries in a save that was edited by hand are believed, and so is its count of weighings
+for a try that's over.
+
+Speed was measured by hand, in Chromium. No move replays a kept try, but each saves them all, at up
+to 180 bytes a try. A weighing takes 10 to 20 ms with none or with 1,000, and about 50 ms with
+10,000. A part of 1,000 tries opens in a quarter of a second. Only the tries near the view are
+drawn, and Salim's remarks follow within about a second.
 
 The chimes are played in one test, but nothing checks how they sound.
 
 ## The code
 
-In site/src, the rules are in `words`, `balance`, `inquiry`, `strategy` and `round`, and the pleas
-and stories in `bakers`. `game` holds the saved state, and `scene` is what the views are told of
-it. The rest draws the page, starting from `app`.
+In site/src, the rules are in `words`, `balance`, `inquiry`, `strategy`, `round` and `hindsight`,
+and the pleas and stories in `bakers`. `game` holds the saved state, and `scene` and `history` are
+what the views are told of it. The rest draws the page, starting from `app`.
 
-Of Stet's own parts, it uses the look, icons, dialogs, and the dragging of extra/sortable. It leaves
-sortable's lists, since words have no order on a pan and must keep their places on the counter. It
-leaves extra/data_table, since the ledger is a few sentences with no columns, and widgets/shortcuts,
-since the only keys belong to the strip that has the focus. It has no toasts or tooltips, because
-what they would say has to stay in view.
+Of Stet's own parts, it uses the look, icons, dialogs, tabs, and the dragging of extra/sortable. It
+leaves sortable's lists, since words have no order on a pan and must keep their places on the
+counter. It leaves extra/data_table, since the ledger and the casebook are sentences with no
+columns, and widgets/shortcuts, since the only keys belong to the strip that has the focus. It has
+no toasts or tooltips, because what they would say has to stay in view. The casebook is in the
+round's slot, and not in `storage.records`, so that one write saves both and they can't disagree.

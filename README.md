@@ -14,14 +14,10 @@ in Chromium.
 
 ## Open questions
 
-- **Should a stall's letters stop coming round?** Each try takes the next letter of one shuffle, so
-  none returns until all have been false, and then they come in the same order. The apologies always
-  showed this, but the casebook makes it easy to see: after six mistakes at Dawud's, the seventh
-  letter is the one that's missing. It's left as it is, since a new draw would change every
-  morning's letters, and the tilts of saved tries.
-- **Should the slate's marks be hidden until a baker is caught?** "No" against "go" can leave G
-  hollow or N heavy. If the apology then shows N, a reader can tell that it was heavy. The marks are
-  kept, since the tilt and the letter say as much without them.
+- **Should a mistake show every weight at Farrukh's and Umm Khalil's?** Weights are meant for
+  mistakes too, but the casebook mustn't say which way a letter is false before the catch, and a 3
+  under "no" would tell her secret. So at those two stalls, a pan that held the false letter has no
+  weight until the baker is caught. That's so even where a reader could work it out from the tilts.
 
 ## How to play
 
@@ -62,6 +58,8 @@ back** opens it at the try that has just ended, and on the last screen each bake
 - A right guess lights the pane too, but is called lucky. A wrong letter costs an apology, and the
   stall begins again with a different false letter. The apology shows the old one, which counts as
   cleared for that next try.
+- Each try at a stall takes the next letter of one shuffle, so its letters keep coming round in one
+  order. Enough mistakes let a player work out the next, as six do at Dawud's, and that's allowed.
 - Until a letter is named, the page depends on the false letter only through the tilts that were
   paid for. The morning's number is the exception, since it's the seed.
 - A morning that's left blank is drawn at random, from 1 to 99999.
@@ -78,11 +76,18 @@ back** opens it at the try that has just ended, and on the last screen each bake
   the false letter and the verdict. A mistake gets one reason: the apology just before had shown
   that letter, or else the first weighing that cleared it, or else it could still have been false.
 - Until a baker is caught, it has neither their story nor which way their letter is false. The marks
-  ○ and ● are the slate's, so they say only what the paid tilts had shown.
+  ○ and ● are the slate's, and they stay, since they add nothing to the paid tilts. That's so even
+  where they show which way a mistaken try's letter was false.
+- Under each pan of a paid weighing is what it really weighed, by that try's own false letter, which
+  is marked wherever it's on the pan. That goes for mistakes and for older saves, with Salim on or
+  off. His loads were never weighed, so they have no weights or marks.
+- At Farrukh's and Umm Khalil's, the weight of a pan that held the false letter would say which way
+  it's false. Until that baker is caught, such a pan has no weight and no mark, and its try says so.
 - Salim's remarks show while he's switched on, and the casebook has his switch too. A weighing is
   **sure** if every tilt that could have come leaves one letter, or a sure way that he can see.
   Otherwise it's **doubtful**, and he gives a tilt that loses his way: the one that came, or else the
-  one that leaves most letters, taking left, then level, then right on a tie.
+  one that leaves most letters, taking left, then level, then right on a tie. He counts the letters
+  for the tilt that came, and lists them for one that didn't.
 - He calls letters too many only if they outnumber 1, 3, 9 and so on, for the weighings that remain.
   He shows his button's load, if it had one, beside a doubtful weighing, and where a letter was
   named with several left and weighings unspent.

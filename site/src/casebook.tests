@@ -97,8 +97,8 @@ test "mistakes are kept in order, each with its reason, and outlast a reload" {
   ]
   expect has_story(tab, :dawud)
   expect remarks(tab) == [
-    "Doubtful. It left A, I, S and T, too many for 1 weighing.",
-    "Doubtful. It left A and I, too many with no weighings left.",
+    "Doubtful. It left 4 letters, too many for 1 weighing.",
+    "Doubtful. It left 2 letters, too many with no weighings left.",
     "2 weighings went unspent.",
     "2 weighings went unspent.",
   ]
@@ -154,9 +154,8 @@ test "the last baker's letter isn't called heavy until she's caught" {
     "The beam stayed level, leaving M○●, N○● and T○●.",
   ]
   expect remarks(tab) == [
-    "Doubtful. It left E●, G○●, H○●, M○●, N○●, O○●, R○●, S○● and T○●. "
-      + "I can’t see a sure way from there.",
-    "Doubtful. It left M○●, N○● and T○●. I can’t see a sure way from there.",
+    "Doubtful. It left 9 letters. I can’t see a sure way from there.",
+    "Doubtful. It left 3 letters. I can’t see a sure way from there.",
     "1 weighing went unspent.",
   ]
   expect read(tab, "li:first-child .instead").size == 1 and read(tab, ".instead").size == 1

@@ -81,11 +81,11 @@ view Remark(past: PastTry, came: Tilt, judgment: Judgment?) {
           <i>
             "“" <strong>"Doubtful."</strong>
             if doubt.tilt == came {
-              " It left "
+              " It left {letters_of(doubt.suspects).size} letters"
             } else {
               " {unseen_tilt(doubt.tilt)}, it would have left "
+              <Letters plea={past.plea} suspects={doubt.suspects}/>
             }
-            <Letters plea={past.plea} suspects={doubt.suspects}/>
             "{doubt_phrase(doubt)}”"
           </i>
         </p>

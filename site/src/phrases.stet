@@ -87,7 +87,7 @@ pub table unseen_tilt(tilt: Tilt) -> Str {
   :right => "Had the right pan sunk"
 }
 
-// Ends the sentence that lists a doubt's letters.
+// Ends the sentence that counts or lists a doubt's letters.
 pub fn doubt_phrase(doubt: Doubt) -> Text {
   if not doubt.has_too_many() { return ". I can’t see a sure way from there." }
   if doubt.remaining == 0 { return ", too many with no weighings left." }

@@ -69,7 +69,7 @@ pub spec fn true_weight(words: [Text], load: [Place], pan: Place, flaw: Flaw) ->
   })
 }
 
-fn pan_weight(words: [Text], load: [Place], pan: Place, flaw: Flaw) -> Int {
+pub fn pan_weight(words: [Text], load: [Place], pan: Place, flaw: Flaw) -> Int {
   claim result == true_weight(words, load, pan, flaw)
 
   var total = 0

@@ -1,8 +1,8 @@
 // What the casebook holds of a baker.
 import ./bakers { Baker, Story }
-import ./balance { explaining }
+import ./balance { Place, explaining, pan_weight }
 import ./inquiry { Plea, Verdict, Weighing, explains }
-import ./words { Flaw, Letter }
+import ./words { Fault, Flaw, Letter }
 
 // A try that's over. Like an inquiry, it doesn't hold which way the letter was false.
 pub data PastTry {
@@ -25,6 +25,24 @@ pub data Part {
   unkept: Int,
   tries: List<PastTry>,
   confession: Confession?,
+}
+
+// Which way this baker's letters are false, if the slate or the baker's confession has said so.
+pub fn Part.known_fault(self) -> Fault? {
+  if @confession is some(told) { return told.flaw.fault }
+  if @baker.plea().faults is [only] { only } else { none }
+}
+
+// What a pan of the weighing at this position really weighed. While the fault isn't known, this is
+// none for a pan whose weight would give it away.
+pub fn PastTry.weight_on(self, at: Size, pan: Place, known: Fault?) -> Int? {
+  require at < @weighings.size
+
+  (words, load, letter) = (@plea.words, @weighings[at].load, @false_letter)
+  if known is some(fault) { return pan_weight(words, load, pan, Flaw { letter, fault }) }
+  if_hollow = pan_weight(words, load, pan, Flaw { letter, fault: :hollow })
+  if_heavy = pan_weight(words, load, pan, Flaw { letter, fault: :heavy })
+  if if_hollow == if_heavy { if_hollow } else { none }
 }
 
 // The suspects that Salim's slate had after this many of the weighings.

@@ -1,4 +1,4 @@
-import ./balance { Load, Place, empty_load, from_marks }
+import ./balance { Load, Place, compare, empty_load, from_marks, positions_on }
 import ./inquiry { letters_of }
 import ./round { Catch, Round, Visit, answer_at }
 import ./words { spelling }
@@ -64,6 +64,67 @@ test "a repeat that an older page charged for is among a finished try's weighing
   visit = Visit { loads: [from_marks(".LR."), from_marks(".RL.")], named: 'I' }
   past = last_try(Round { ..arriving_at(:dawud), visit }, :dawud)
   expect past.weighings.map(weighing => weighing.tilt) == [:right, :left]
+}
+
+// The weights of a baker's first try, with the left pan's before the right's.
+fn first_weights(round: Round, baker: Baker) -> List<Int?> {
+  part = round.part(baker)
+  var weights = List<Int?>()
+  for at in 0..part.tries[0].weighings.size {
+    for pan in [Place.left, Place.right] {
+      weights.push(part.tries[0].weight_on(at, pan, part.known_fault()))
+    }
+  }
+
+  weights
+}
+
+test "a pan is weighed by its try's false letter, and not by the one named or a later one" {
+  var round = played(arriving_at(:dawud), ".LR. L..R", 'E')
+  expect first_weights(round, :dawud) == [2, 3, 4, 4]
+  round.move_on()
+  expect first_weights(played(round, "L..R", 'H'), :dawud) == [2, 3, 4, 4]
+}
+
+// These are "no" against "go", and "home" against "one". Her first false letter is N.
+test "the weights that would tell the last baker's secret wait until she's caught" {
+  var round = played(arriving_at(:umm_khalil), "L....R. .R....L", 'T')
+  expect first_weights(round, :umm_khalil) == [none, 2, 4, none]
+  round.move_on()
+  expect first_weights(round, :umm_khalil) == [none, 2, 4, none]
+  round.name(answer_at(1, :umm_khalil, apologies: 1))
+  expect first_weights(round, :umm_khalil) == [3, 2, 4, 4]
+}
+
+// The model counts the letters on a pan, and then allows for the false ones.
+test "any weight is its pan's, fits the tilt, and is held back only for the secret" (
+  seed: Int,
+  baker: Baker,
+  places: [Place; 23],
+  apologies: u8,
+  is_caught: Bool,
+) {
+  words = baker.plea().words
+  var load = places[..words.size].map(place => place)
+  (load[0], load[1]) = (:left, :right)
+  answer = answer_at(seed, baker, apologies: apologies)
+  var round = Round { ..arriving_at(baker), seed, visit: Visit { apologies } }
+  round.weigh(load)
+  round.name(if is_caught { answer } else { 'Z' })
+
+  is_secret = not is_caught and baker is :farrukh | :umm_khalil
+  expected = [Place.left, Place.right].map(pan => {
+    letters = positions_on(load, pan).map(at => words[at]).join("")
+    false_ones = letters.bytes.count(letter => letter == answer)
+    if is_secret and false_ones > 0 { return none }
+    some(if baker == :umm_khalil { letters.size + false_ones } else { letters.size - false_ones })
+  })
+
+  weights = first_weights(round, baker)
+  expect weights == expected
+  if weights is [some(left), some(right)] {
+    expect compare(left, right) == last_try(round, baker).weighings[0].tilt
+  }
 }
 
 type Move = weigh(left: u8, right: u8) | name(pick: u8) | name_rightly | move_on | cross_out

@@ -77,6 +77,7 @@ pub view Casebook(scene: Scene, bookmark: Bookmark, on.close) {
 
 view BakersPart(part: Part) {
   live last_number = part.tries.last()?.number
+  live known_fault = part.known_fault()
 
   <header class="who">
     <h3>{part.baker.called}</h3>
@@ -89,7 +90,7 @@ view BakersPart(part: Part) {
   if part.unkept > 0 { <p class="unkept">{unkept_note(part.unkept)}</p> }
   <div id="tries" class.several={part.tries.size > 1}>
     for past in part.tries key past.number row_height 480 {
-      <Entry past={past} is_last={past.number == @last_number}/>
+      <Entry past={past} known_fault={@known_fault} is_last={past.number == @last_number}/>
     }
   </div>
   if part.confession is some(confession) { <Story confession={confession}/> }

@@ -6,18 +6,18 @@ import ./round { Round, Visit, answer_at }
 with test_tabs
 
 // The casebook's list of tries moves a test to Chromium, where walking there would be slow.
-fn open_round(round: Round) -> BrowserTab {
+pub fn open_round(round: Round) -> BrowserTab {
   tab = open_tab("/")
   save(tab, round)
   tab
 }
 
-fn stand_at(baker: Baker) -> BrowserTab { open_round(arriving_at(baker)) }
+pub fn stand_at(baker: Baker) -> BrowserTab { open_round(arriving_at(baker)) }
 
-fn read(tab: BrowserTab, selector: Str) -> List<Text> { tab.texts(css(".casebook {selector}")) }
+pub fn read(tab: BrowserTab, selector: Str) -> List<Text> { tab.texts(css(".casebook {selector}")) }
 
 // Salim's remarks follow a moment after their try.
-fn remarks(tab: BrowserTab) -> List<Text> {
+pub fn remarks(tab: BrowserTab) -> List<Text> {
   wait(1s)
   read(tab, ".remark > p").map(text => text.replace("Salim: “", "").replace("”", ""))
 }
@@ -334,6 +334,12 @@ test "on a phone, the top bar and the casebook fit, even with a heap of long wor
   tab.click("Casebook")
   wait(1s)
   expect tab.count(css(".entry li > .pans .glass")) == 23
+  for side in ["left", "right"] {
+    (dish, weight) =
+      (tab.bounding_box(css("li > .pans .dish.{side}")), tab.bounding_box(css(".weight.{side}")))
+    expect weight.y >= dish.y + dish.height - 1.0 and (weight.x - dish.x).abs() < 1.0
+  }
+
   for selector in [".casebook", ".cover", ".leaf", ".entry li > .pans"] {
     expect not tab.overflows_horizontally(css(selector))
   }

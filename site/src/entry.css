@@ -64,7 +64,7 @@ strong { color: #8fd8e2 }
   --sink: 0;
   display: grid;
   grid-template-columns: minmax(0, 15rem) 2.8rem minmax(0, 15rem);
-  gap: 0.4rem;
+  column-gap: 0.4rem;
   align-items: end;
   justify-content: center;
   padding-bottom: 0.4rem;
@@ -84,6 +84,11 @@ strong { color: #8fd8e2 }
   border-radius: 0 0 1.2rem 1.2rem / 0 0 0.6rem 0.6rem;
 }
 
+/* The weights have a row of their own, so that the pans line up even if only one has a weight. */
+.weight { grid-row: 2; font-size: 1.18rem; font-variant-numeric: lining-nums; font-weight: 700; text-align: center }
+.weight.left { grid-column: 1 }
+.weight.right { grid-column: 3 }
+
 .left { translate: 0 calc(var(--sink) * 0.4rem) }
 .right { translate: 0 calc(var(--sink) * -0.4rem) }
 
@@ -94,7 +99,7 @@ circle { stroke-width: 1 }
 
 @media (max-width: 36rem) {
   li, .remark { padding-inline: 0.5rem }
-  .pans { grid-template-columns: 1fr auto 1fr; gap: 0.2rem; font-size: 0.68rem }
+  .pans { grid-template-columns: 1fr auto 1fr; column-gap: 0.2rem; font-size: 0.68rem }
   .pans svg { width: 2rem }
   .pans em { font-size: 0.72rem }
 }

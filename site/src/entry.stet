@@ -1,5 +1,5 @@
 // One try, as it's written in the casebook.
-import ./balance { Load, Tilt, positions_on }
+import ./balance { Load, Place, Tilt, positions_on }
 import ./game
 import ./hindsight { Haste, Judgment, haste, judge }
 import ./history { PastTry }
@@ -9,12 +9,12 @@ import ./phrases {
   doubt_phrase, past_tilt, reason_phrase, unspent_phrase, unseen_tilt, verdict_phrase,
 }
 import ./slate { FaultMarks }
-import ./words { Flaw }
+import ./words { Fault, Flaw, Letter }
 
 // Long enough for the page to be drawn, and to hear a press.
 const breath = 20ms
 
-pub view Entry(past: PastTry, is_last: Bool) {
+pub view Entry(past: PastTry, known_fault: Fault?, is_last: Bool) {
   var judgments = List<Judgment>()
   var hasty: Haste? = none
 
@@ -43,7 +43,17 @@ pub view Entry(past: PastTry, is_last: Bool) {
     <ol>
       for i, weighing in past.weighings key i {
         <li>
-          <Pans words={past.plea.words} load={weighing.load} tilt={weighing.tilt}/>
+          <Pans tilt={weighing.tilt}>
+            view pan(side) {
+              <Pan
+                words={past.plea.words}
+                load={weighing.load}
+                side={side}
+                weight={past.weight_on(i, side, known_fault)}
+                false_letter={past.false_letter}
+              />
+            }
+          </Pans>
           <p class="result">
             "{past_tilt(weighing.tilt)}, leaving "
             <Letters plea={past.plea} suspects={past.left_after(i + 1)}/>
@@ -59,6 +69,11 @@ pub view Entry(past: PastTry, is_last: Bool) {
       "You named {Char(past.named)}. The false letter was {Char(past.false_letter)}."
       if past.verdict == :mistaken { " {reason_phrase(past.named, past.reason())}" }
     </p>
+    if past.holds_back_a_weight(known_fault) {
+      <small class="muted">
+        "A pan that held {Char(past.false_letter)} will show its weight once this baker is caught."
+      </small>
+    }
     if game.has_apprentice and @hasty is some(Haste { unspent, instead }) {
       <div class="remark">
         <p>"Salim: " <i>"“{unspent_phrase(unspent)}”"</i></p>
@@ -98,14 +113,16 @@ view Remark(past: PastTry, came: Tilt, judgment: Judgment?) {
 view Instead(words: [Text], load: Load) {
   <figure class="instead">
     <figcaption>"He would have weighed"</figcaption>
-    <Pans words={words} load={load} tilt={none}/>
+    <Pans tilt={none}>
+      view pan(side) { <Pan words={words} load={load} side={side}/> }
+    </Pans>
   </figure>
 }
 
 // A load in glass. One that was never weighed gets no beam, which would be taken for a level one.
-view Pans(words: [Text], load: Load, tilt: Tilt?) {
+view Pans(tilt: Tilt?, pan: view(Place)) {
   <div class="pans" data-tilt={tilt?.name}>
-    <div class="dish left"><Strips words={words} positions={positions_on(load, :left)}/></div>
+    pan(:left)
     if tilt is none {
       <em>"against"</em>
     } else {
@@ -115,8 +132,31 @@ view Pans(words: [Text], load: Load, tilt: Tilt?) {
         <circle r="3.5"/>
       </svg>
     }
-    <div class="dish right"><Strips words={words} positions={positions_on(load, :right)}/></div>
+    pan(:right)
   </div>
+}
+
+// The mark is there to explain the weight, so a pan has it only if it has a weight.
+view Pan(
+  words: [Text],
+  load: Load,
+  side: Place,
+  weight: Int? = none,
+  false_letter: Letter? = none,
+) {
+  <div class="dish {side.name}">
+    <Strips
+      words={words}
+      positions={positions_on(load, side)}
+      marked={if weight is none { none } else { false_letter }}
+    />
+  </div>
+  if weight is some(total) {
+    <p class="weight {side.name}">
+      <span class="sr-only">"The {side.name} pan weighed "</span>
+      "{total}"
+    </p>
+  }
 }
 
 // Lists the suspects' letters, with the slate's marks where a letter may be false either way.

@@ -27,3 +27,12 @@
   color: oklch(0.8 0.05 var(--hue));
   font-weight: 400;
 }
+
+/* The false letter is boxed and underlined, so that it doesn't take an eye for color. */
+.cell.marked {
+  background: #fff;
+  outline: 1px solid #fff;
+  outline-offset: 1px;
+  text-decoration: underline 0.18em;
+  text-underline-offset: 0.15em;
+}

@@ -45,6 +45,14 @@ pub fn PastTry.weight_on(self, at: Size, pan: Place, known: Fault?) -> Int? {
   if if_hollow == if_heavy { if_hollow } else { none }
 }
 
+pub fn PastTry.holds_back_a_weight(self, known: Fault?) -> Bool {
+  for at in 0..@weighings.size {
+    if @weight_on(at, :left, known) is none or @weight_on(at, :right, known) is none { return true }
+  }
+
+  false
+}
+
 // The suspects that Salim's slate had after this many of the weighings.
 pub fn PastTry.left_after(self, count: Size) -> List<Flaw> {
   require count <= @weighings.size

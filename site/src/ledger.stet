@@ -2,6 +2,7 @@
 import ./balance { Tilt, positions_on }
 import ./glass { Glass }
 import ./inquiry { Inquiry }
+import ./words { Letter }
 
 table relation(tilt: Tilt) -> Str {
   :left  => "outweighed"
@@ -25,6 +26,8 @@ pub view Ledger(inquiry: Inquiry) {
   </section>
 }
 
-pub view Strips(words: [Text], positions: [Int]) {
-  for at in positions { <Glass word={words[at]} position={at}/> }
+pub view Strips(words: [Text], positions: [Int], marked: Letter? = none) {
+  for at in positions {
+    <Glass word={words[at]} position={at} marked={marked}/>
+  }
 }

@@ -1,0 +1,163 @@
+import test_tabs { BrowserTab, css, open_tab }
+import ./bakers { Baker }
+import ./casebook { open_round, read, remarks, stand_at }
+import ./history { arriving_at, played }
+import ./playing { begin_morning_one, name, save, spelled, weigh }
+import ./round { Round, answer_at }
+
+with test_tabs
+
+// The numbers that are seen, without the words that only a screen reader is given.
+fn weights(tab: BrowserTab) -> List<Int> {
+  read(tab, ".weight").map(text => text.cut_last(' ').1?.to_int() else panic("it's a number"))
+}
+
+// Expects marks in just these strips, and on just these letters.
+fn expect_marks(tab: BrowserTab, strips: Str, letters: Str) {
+  expect spelled(tab, ".glass:has(.marked)").join(" ") == strips
+  expect spelled(tab, ".marked").join("") == letters
+}
+
+test "each pan's weight follows its strips, and the false letter is marked" {
+  set_time_limit(120s)
+  tab = stand_at(:dawud)
+  weigh(tab, "sit", "eat")
+  weigh(tab, "eat", "rest")
+  name(tab, "I")
+  tab.click("Look back")
+  expect read(tab, ".pans") == [
+    "S I T The left pan weighed 2 E A T The right pan weighed 3",
+    "E A T The left pan weighed 3 R E S T The right pan weighed 4",
+  ]
+  expect_marks(tab, "SIT", "I")
+}
+
+test "Salim's load has no weights or marks, and the paid ones stay when he's off" {
+  set_time_limit(120s)
+  tab = open_round(played(arriving_at(:zaynab), ".L.....R... ....L.....R", 'E'))
+  tab.click("Look back")
+  expect remarks(tab)[0].contains("A, D, G, I, L, M, N, O, R, S, T and W")
+  expect spelled(tab, ".instead .glass").has("MOTHER")
+  for _ in 0..2 {
+    expect weights(tab) == [2, 2, 4, 3]
+    expect_marks(tab, "SHE WELL", "EE")
+    tab.click("Salim helps")
+  }
+}
+
+test "each try is weighed by its own false letter, and reads the same after a reload" {
+  set_time_limit(120s)
+  tab = open_round(played(arriving_at(:dawud), "L.R. L..R", 'A'))
+  tab.click("Look back")
+  expect weights(tab) == [4, 3, 4, 4]
+  expect_marks(tab, "", "")
+  expect remarks(tab) == [
+    "Doubtful. It left 4 letters, too many for 1 weighing.",
+    "Doubtful. It left 2 letters, too many with no weighings left.",
+  ]
+
+  tab.click("Close")
+  tab.click("Hear the plea again")
+  weigh(tab, "here", "rest")
+  name(tab, "E")
+  for is_reloaded in [false, true] {
+    if is_reloaded {
+      tab.click("Close")
+      tab.click("Hear the plea again")
+      name(tab, "R")
+      tab.click("Walk on")
+      tab.reload()
+    }
+
+    tab.click("Casebook")
+    expect weights(tab) == [4, 3, 4, 4, 3, 4] and read(tab, ".entry > small").is_empty()
+    expect_marks(tab, "HERE", "H")
+    expect spelled(tab, ".entry:has(#try-2) .marked") == ["H"]
+  }
+}
+
+test "the false letter counts, and is marked, each time that it's on a pan" {
+  set_time_limit(120s)
+  (baker, loads, named, expected, strips, letters) = each(
+    (Baker.maryam, "LR.L.............", u8('E'), "4 4", "THE THE RIVER", "EEE"),
+    (Baker.umm_khalil, "L....R. LL.R...", u8('N'), "3 2 7 5", "NO NO ONE", "NNN"),
+  )
+
+  tab = open_round(played(arriving_at(baker), loads, named))
+  tab.click("Look back")
+  expect weights(tab).map(weight => "{weight}").join(" ") == expected
+  expect_marks(tab, strips, letters)
+}
+
+test "a pan with nothing but a hollow letter weighs 0" {
+  set_time_limit(120s)
+  var seed = 1
+  while answer_at(seed, :zaynab) != 'I' { seed += 1 }
+  tab = open_round(played(Round { ..arriving_at(:zaynab), seed }, "...L..R....", 'A'))
+  tab.click("Look back")
+  expect weights(tab) == [0, 5]
+  expect_marks(tab, "I", "I")
+}
+
+test "nothing has a weight or a mark until a letter is named" {
+  set_time_limit(120s)
+  tab = begin_morning_one()
+  weigh(tab, "father", "never")
+  weighs_the_c = each(false, true)
+  if weighs_the_c { weigh(tab, "come", "see") }
+  tab.click("Casebook")
+  expect tab.count(css(".entry, .weight, .marked")) == 0
+  tab.click("Close")
+  name(tab, "C")
+  tab.click("Look back")
+  expect weights(tab) == if weighs_the_c { [6, 5, 3, 3] } else { [6, 5] }
+  if weighs_the_c { expect_marks(tab, "COME", "C") } else { expect_marks(tab, "", "") }
+}
+
+// The page wrote this before it showed weights.
+const older_save = `{"round":{"seed":1,"catches":[`
+  + `{"letter":67,"weighings":0,"is_certain":false,"apologies":0},`
+  + `{"letter":69,"weighings":0,"is_certain":false,"apologies":0},`
+  + `{"letter":69,"weighings":0,"is_certain":false,"apologies":0},`
+  + `{"letter":72,"weighings":0,"is_certain":false,"apologies":0},`
+  + `{"letter":82,"weighings":2,"is_certain":false,"apologies":0}],`
+  + `"visit":{"apologies":0,"earlier_weighings":0,"loads":[],"crossed_out":[]},"tries":[`
+  + `{"stall":0,"apologies":0,"loads":[],"named":67},`
+  + `{"stall":1,"apologies":0,"loads":[],"named":69},`
+  + `{"stall":2,"apologies":0,"loads":[],"named":69},`
+  + `{"stall":3,"apologies":0,"loads":[],"named":72},`
+  + `{"stall":4,"apologies":0,"loads":["...L...R.R.","....L.R...."],"named":82}]},`
+  + `"has_apprentice":true,"has_sound":false}`
+
+test "a try that was already saved has its weights" {
+  set_time_limit(120s)
+  tab = open_tab("/")
+  tab.store(:local, "bakers-words", older_save)
+  tab.reload()
+  tab.click("Casebook")
+  expect read(tab, "h3") == ["Farrukh"] and weights(tab) == [6, 7, 3, 4]
+  expect_marks(tab, "STRANGER ARE HERE", "RRRR")
+}
+
+// The loads are "here" against "home" at Farrukh's, and "one" against "go" at Umm Khalil's.
+test "a pan that would tell which way the letter is false is bare until the catch" {
+  set_time_limit(120s)
+  (baker, loads, strip, letter, left, right) = each(
+    (Baker.farrukh, "....L.R....", "HERE", "R", 3, 4),
+    (Baker.umm_khalil, ".L...R.", "ONE", "N", 4, 2),
+  )
+
+  var round = played(arriving_at(baker), loads, 'T')
+  tab = open_round(round)
+  tab.click("Look back")
+  expect read(tab, ".weight") == ["The right pan weighed {right}"]
+  expect_marks(tab, "", "")
+  expect read(tab, ".entry > small")
+    == ["A pan that held {letter} will show its weight once this baker is caught."]
+
+  // The casebook is still open when another tab catches the baker.
+  round.move_on()
+  save(tab, played(round, "", answer_at(1, baker, apologies: 1)))
+  expect weights(tab) == [left, right] and read(tab, ".entry > small").is_empty()
+  expect_marks(tab, strip, letter)
+}

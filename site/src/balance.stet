@@ -69,6 +69,10 @@ pub spec fn true_weight(words: [Text], load: [Place], pan: Place, flaw: Flaw) ->
   })
 }
 
+pub spec fn is_on_pan(words: [Text], load: [Place], pan: Place, letter: u8) -> Bool {
+  any at in 0..min(words.size, load.size) { load[at] == pan and words[at].bytes.has(letter) }
+}
+
 pub fn pan_weight(words: [Text], load: [Place], pan: Place, flaw: Flaw) -> Int {
   claim result == true_weight(words, load, pan, flaw)
 

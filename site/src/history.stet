@@ -1,6 +1,6 @@
 // What the casebook holds of a baker.
 import ./bakers { Baker, Story }
-import ./balance { Place, explaining, pan_weight }
+import ./balance { Place, explaining, is_on_pan, pan_weight, true_weight }
 import ./inquiry { Plea, Verdict, Weighing, explains }
 import ./words { Fault, Flaw, Letter }
 
@@ -37,6 +37,15 @@ pub fn Part.known_fault(self) -> Fault? {
 // none for a pan whose weight would give it away.
 pub fn PastTry.weight_on(self, at: Size, pan: Place, known: Fault?) -> Int? {
   require at < @weighings.size
+  spec weighed = @weighings[at].load
+  claim (result is none) == (known is none and is_on_pan(@plea.words, weighed, pan, @false_letter))
+
+  // A weight is right for any fault that's still possible, so it doesn't tell them apart.
+  claim every fault: Fault {
+    if result is some(shown) and (known is none or known == fault) {
+      shown == true_weight(@plea.words, weighed, pan, Flaw { letter: @false_letter, fault })
+    }
+  }
 
   (words, load, letter) = (@plea.words, @weighings[at].load, @false_letter)
   if known is some(fault) { return pan_weight(words, load, pan, Flaw { letter, fault }) }

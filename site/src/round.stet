@@ -3,11 +3,13 @@
 import json { Json }
 import random
 import ./bakers { Baker }
-import ./balance { Load, Place, from_marks, is_repeat, tilt, to_marks, true_tilt }
+import ./balance {
+  Load, Place, from_marks, is_on_pan, is_repeat, tilt, to_marks, true_tilt, true_weight,
+}
 import ./history { Confession, Part, PastTry }
 import ./inquiry { Finding, Inquiry, Plea, Weighing, explains }
 import ./scene { Scene }
-import ./words { Flaw, Letter, letters_in }
+import ./words { Fault, Flaw, Letter, letters_in }
 
 pub data Catch is Json { letter: Letter, weighings: Size, is_certain: Bool, apologies: Size }
 
@@ -402,6 +404,49 @@ pub proof fn the_casebook_keeps_the_secret(one: Round, other: Round, baker: Bake
   }
 
   claim one.part(baker) == other.part(baker)
+}
+
+// Each weight in the casebook is what that pan weighed in that try, and agrees with the tilt.
+pub proof fn weights_are_true(round: Round, baker: Baker, part: Part, past: PastTry, at: Size) {
+  require round.part(baker) == part and part.tries.has(past) and at < past.weighings.size
+
+  spec weighing = past.weighings[at]
+  spec truth = false_letter(round.seed, baker, past.number - 1)
+  claim every pan: Place {
+    if past.weight_on(at, pan, part.known_fault()) is some(shown) {
+      shown == true_weight(baker.plea().words, weighing.load, pan, truth)
+    }
+  }
+
+  claim if past.weight_on(at, :left, part.known_fault()) is some(left)
+      and past.weight_on(at, :right, part.known_fault()) is some(right) {
+    (weighing.tilt == :left) == (left > right) and (weighing.tilt == :right) == (right > left)
+  }
+}
+
+// Until Farrukh or Umm Khalil is caught, a weight is shown only if it would be the same whichever
+// way the letter was false. No other weight is held back.
+pub proof fn weights_keep_the_secret(
+  round: Round,
+  baker: Baker,
+  past: PastTry,
+  at: Size,
+  pan: Place,
+) {
+  require round.part(baker).tries.has(past) and at < past.weighings.size
+  require past.weight_on(at, pan, round.part(baker).known_fault()) returns _
+
+  spec is_secret = baker is :farrukh | :umm_khalil and Int(baker) >= round.caught().size
+  spec shown = past.weight_on(at, pan, round.part(baker).known_fault())
+  spec load = past.weighings[at].load
+  claim (shown is none)
+    == (is_secret and is_on_pan(baker.plea().words, load, pan, past.false_letter))
+  claim if is_secret and shown is some(weight) {
+    every fault: Fault {
+      weight
+        == true_weight(baker.plea().words, load, pan, Flaw { letter: past.false_letter, fault })
+    }
+  }
 }
 
 pub fn Round.weigh(edit self, load: [Place]) {

@@ -29,8 +29,9 @@ Salim, your apprentice, crosses out the letters that are cleared, shows what eac
 and loads the pans if you ask. For a harder game, switch him off and keep the slate yourself. The
 round is saved in the browser as you go. A morning's number is its seed, so friends can share one.
 
-**Casebook** shows every try of the morning, and the stories of the bakers who are caught. **Look
-back** opens it at the try that has just ended, and on the last screen each baker opens their part.
+**Casebook** shows every try of the morning, what its pans really weighed, and the stories of the
+bakers who are caught. **Look back** opens it at the try that has just ended, and on the last screen
+each baker opens their part.
 
 ## The rules and their limits
 
@@ -141,6 +142,11 @@ don't rule out a panic.
   that differ only in their seed have the same casebook, if their finished tries had the same false
   letters. A part has its baker's story and fault just when their pane is lit. That the views draw
   them from nowhere else is only tested.
+- **The pans' weights.** Each weight that the casebook works out is what that pan weighed, by that
+  try's false letter. Where both pans have one, the pan that sank has the larger, and level pans have
+  the same. A weight is held back just when the baker is Farrukh or Umm Khalil, isn't yet caught, and
+  the pan held the false letter. Until then, their other weights would be the same whichever way it
+  was false. That each is drawn under its own pan, and which letters are marked, are only tested.
 - **Salim's remarks.** When he calls a weighing sure, or shows a load, the letter could be found from
   there in the weighings that remained, whatever the beam did. A doubt is about a tilt that could
   have come, which leaves several letters and no way that his search finds. He speaks of unspent
@@ -165,7 +171,8 @@ number. Someone who copied the shuffle could work a letter out from that number.
 - Saving and loading a round and its casebook, sharing them between tabs, and opening an older save.
 - All that's drawn or pressed: the beam, the ledger, the slate, the forecast, the window, adding up
   the last screen's totals, the rest of Salim's advice, the casebook's pages, dragging by mouse and
-  by finger, slow taps, quick and slow double clicks, and the keyboard's focus.
+  by finger, slow taps, quick and slow double clicks, and the keyboard's focus. The words that a
+  screen reader is given for a weight are tested, but no screen reader has been tried.
 - That every letter of every plea is some morning's false one.
 
 Two things are checked as the page runs: that a typed morning is in range, and that a save can be

@@ -98,67 +98,67 @@ each baker opens their part.
 
 ## What's proved
 
-These hold for any seed, any load and any saved round. They're about calls that return, so they
-don't rule out a panic.
+These hold for any morning, any load and any saved round. They share two gaps. They're about the
+rules behind the page, so it's only tested that a press reaches the right rule, and that the answer
+is drawn and saved as it was given. And they don't rule out a panic, which stops a move with an error.
 
-- **The stalls.** Each allows two to five weighings. Only the last baker's letter is heavy, and only
-  at her stall and Farrukh's are both faults suspected. The first suspects are exactly the letters
-  of the plea's words, with each such fault, less the letter that a mistake has just shown.
-  Splitting a speech into words is only tested.
-- **The false letter** is always one of those suspects. After a mistake it's a different letter, if
-  the plea has two. That every plea does is only tested.
+- **The stalls.** Each allows two to five weighings. Only the last baker's letter is heavy. A letter
+  is suspected of being hollow, and at her stall and Farrukh's of being heavy too. A try begins by
+  suspecting every letter of the plea's words, except one that a mistake has just shown. Splitting a
+  speech into words is only tested.
+- **The false letter** is always one of those suspects. After a mistake it changes, if the plea has
+  at least two letters. That every plea does is only tested.
 - **The balance** tilts toward the pan whose letters weigh more, and is level just when they weigh
-  the same. Every reading that a round records or repeats is that true tilt, for the pans as they
-  stand, the words of the baker at that stall and the false letter of that try.
-- **A weighing** is recorded exactly when no letter has been named, a weighing is left, and the load
-  isn't a repeat, is of this plea's words and has some on each pan. One that's refused changes
-  nothing.
-- **A repeat.** No ledger has the same words against each other twice. A load has a reading exactly
-  when it repeats a line of the ledger. Every suspect that fits the ledger would give that reading,
-  so it tells nothing new.
-- **A letter is cleared** exactly when it was said, and none of its suspects would have given all the
-  tilts so far. The false letter is never cleared, so naming the only one left is never a mistake.
-- **The verdict** is a mistake just when the letter is true, certain just when no other was left, and
-  otherwise lucky. Until you move on, naming again or weighing again changes nothing.
+  the same. Every tilt, paid for or repeated, is the true one for those pans and that try's false
+  letter.
+- **A weighing** is recorded exactly when no letter has been named, a weighing is left, each pan has
+  some of this baker's words, and the load isn't a repeat. One that's refused changes nothing.
+- **A repeat.** No ledger has the same words against each other twice. A load shows its tilt for
+  nothing just when it repeats a line of the ledger, and that tilt tells you nothing new.
+- **A letter is cleared** exactly when it was said, and either a mistake has just shown it or it
+  doesn't fit this try's tilts. The false letter is never cleared, so naming the only one left is
+  never a mistake.
+- **The verdict** is a mistake just when the letter named is true, certain just when no other was
+  left, and otherwise lucky. Until you move on, naming again or weighing again changes nothing.
 - **The right letter** lights one pane with that letter, and leads to the next stall. The round
-  keeps that letter, whether it was certain, and all that stall's weighings and apologies. A
-  wrong one adds an apology and empties the ledger, whose weighings still count in the totals.
-  Neither changes an earlier catch. Naming a letter saves just the ledger's loads, and a try that's
-  over counts one weighing for each load that was saved.
-- **The secret.** The views draw a `Scene`. Until a letter is named, two rounds that differ only in
-  their seed give the same scene, if they agree on the tilts that were paid for, and on the letter
-  that a mistake has just shown.
-- **A hint.** When Salim's search offers a load, the letter can still be found in the weighings
-  that remain, whatever the beam does. That he finds one is only tested.
+  keeps the letter, whether it was certain, and that stall's count of weighings and apologies.
+- **A wrong letter** adds an apology and empties the ledger, whose weighings still count. Right or
+  wrong, a try counts one weighing for each line of its ledger, and changes no earlier catch. A try
+  that ended in an older save keeps the count that it was saved with.
+- **The secret.** Until you name a letter, a stall tells you nothing of it but the tilts that you
+  paid for, and the letter that a mistake has just shown.
+- **A hint.** When Salim loads the pans, the letter can still be found in the weighings that remain,
+  whatever the beam does. That he finds a load is only tested, and so is his opening tip of "father"
+  against "never."
 - **His last weighing.** While several letters are left, if Salim asks for a weighing that sends
   each a different way, there is one, and the balance would take it. That he asks whenever his
   button would load one is only tested.
 - **The casebook is true to the play.** When a letter is named, the baker's part ends with that
   try: the ledger's loads and tilts, the letter named, the false letter and the verdict. No move
-  changes or removes a try that's there. The letters left after a weighing are exactly those that
-  fit the tilts up to it. A weighing that's said to have cleared a letter is the one that did.
-  That a repeat which an older page charged for is listed is only tested.
-- **The casebook's secrets.** It has only tries that are over. While a try is in progress, two rounds
-  that differ only in their seed have the same casebook, if their finished tries had the same false
-  letters. A part has its baker's story and fault just when their pane is lit. That the views draw
-  them from nowhere else is only tested.
-- **The pans' weights.** Each weight that the casebook works out is what that pan weighed, by that
-  try's false letter. Where both pans have one, the pan that sank has the larger, and level pans have
-  the same. A weight is held back just when the baker is Farrukh or Umm Khalil, isn't yet caught, and
-  the pan held the false letter. Until then, their other weights would be the same whichever way it
-  was false. That each is drawn under its own pan, and which letters are marked, are only tested.
+  changes or removes a try, though leaving the round erases them all. The letters left after a
+  weighing are exactly those that weren't yet cleared. A weighing that's said to have cleared a
+  letter is the one that did. Listing a repeat that an older page charged for is only tested.
+- **The casebook's secrets.** It has only tries that are over, and depends on no false letter but
+  theirs. It tells a baker's story, and names which way their letter is false, just when their pane
+  is lit. A reader may still work things out sooner: a mistake's tilts and its marks ○ and ● can show
+  that a letter was heavy, and enough mistakes give away the next letter.
+- **The pans' weights.** Each is what that pan weighed, by that try's false letter. Where both pans
+  have one, the pan that sank has the larger, and level pans have the same. A weight is held back
+  just when the baker is Farrukh or Umm Khalil, isn't yet caught, and the pan held the false letter.
+  Until the catch, their other weights would be the same whichever way it was false. It's only tested
+  that the page asks for the right weight for each pan, and marks the right letters.
 - **Salim's remarks.** When he calls a weighing sure, or shows a load, the letter could be found from
-  there in the weighings that remained, whatever the beam did. A doubt is about a tilt that could
-  have come, which leaves several letters and no way that his search finds. He speaks of unspent
-  weighings just when some remained and several letters were left. Which tilt he picks, when he says
-  "too many," and that his load is his button's, are only tested.
-- **A morning** that's typed is the seed, and a blank one is a draw from all 99999. That the form's
-  value gets there, and that the seed is saved, is only tested.
+  there in the weighings that remained, whatever the beam did. When he doubts one, the tilt that he
+  gives could have come, and leaves several letters and no way that he can find. That doesn't prove
+  that there was none. He speaks of unspent weighings just when some remained and several letters
+  were left. Which tilt he picks, when he says "too many," and that his load is his button's, are
+  only tested.
+- **A morning** that's typed is the seed, and a blank one is drawn from all 99999.
 
-No proof says what a view draws, so the secret also rests on three lines of package.stet, which the
-compiler checks. Only `game` may call the round or use storage, and only `round` may use the seed's
-random stream. `game` is trusted to hand out nothing of the round but its scene, its casebook and its
-number. Someone who copied the shuffle could work a letter out from that number.
+The proofs of the secrets cover what the screens are told of a round. Three lines of package.stet,
+which the compiler checks, keep the rest from them: only `game` may call the round or use storage,
+and only `round` may use the seed's random stream. `game` is trusted to hand out nothing more, except
+the morning's number. Someone who copied the shuffle could work a letter out from that number.
 
 ## What's only tested
 
@@ -168,6 +168,7 @@ number. Someone who copied the shuffle could work a letter out from that number.
   changing any word of a plea.
 - That the page itself keeps the secret. At two stalls, a test plays two false letters side by side
   and compares the screens. At one it also compares tooltips, classes and styles, outside the pictures.
+- That the casebook's pages don't show a story, or call the last letter heavy, before the catch.
 - Saving and loading a round and its casebook, sharing them between tabs, and opening an older save.
 - All that's drawn or pressed: the beam, the ledger, the slate, the forecast, the window, adding up
   the last screen's totals, the rest of Salim's advice, the casebook's pages, dragging by mouse and

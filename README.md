@@ -12,13 +12,6 @@ in Chromium.
     stet prove          # proves the claims
     stet release        # writes the site to site/dist
 
-## Open questions
-
-- **Should a mistake show every weight at Farrukh's and Umm Khalil's?** Weights are meant for
-  mistakes too, but the casebook mustn't say which way a letter is false before the catch, and a 3
-  under "no" would tell her secret. So at those two stalls, a pan that held the false letter has no
-  weight until the baker is caught. That's so even where a reader could work it out from the tilts.
-
 ## How to play
 
 Tap a word once for the left pan, twice for the right, and a third time to put it back. You can also
@@ -65,7 +58,8 @@ each baker opens their part.
   paid for. The morning's number is the exception, since it's the seed.
 - A morning that's left blank is drawn at random, from 1 to 99999.
 - A morning's number may spoil it. Starting the same morning over gives the same letters, and
-  whoever copies the shuffle can work them out. An edited save is believed.
+  whoever copies the shuffle can work them out. An edited save is believed, and a damaged one leads
+  to the first screen without a notice.
 - Tabs share one round. If a tab has missed another's move, its next move only brings it up to date.
   **Start over** erases nothing if another tab has played since it asked.
 
@@ -84,6 +78,7 @@ each baker opens their part.
   off. His loads were never weighed, so they have no weights or marks.
 - At Farrukh's and Umm Khalil's, the weight of a pan that held the false letter would say which way
   it's false. Until that baker is caught, such a pan has no weight and no mark, and its try says so.
+  The weight waits for the catch even where the marks ○ and ● already show which way it was false.
 - Salim's remarks show while he's switched on, and the casebook has his switch too. A weighing is
   **sure** if every tilt that could have come leaves one letter, or a sure way that he can see.
   Otherwise it's **doubtful**, and he gives a tilt that loses his way: the one that came, or else the
@@ -92,6 +87,7 @@ each baker opens their part.
 - He calls letters too many only if they outnumber 1, 3, 9 and so on, for the weighings that remain.
   He shows his button's load, if it had one, beside a doubtful weighing, and where a letter was
   named with several left and weighings unspent.
+- His remarks follow their try, and may take a few seconds after many wasted weighings.
 - A save from before the casebook keeps the try that it was saved in. Of its earlier tries, the
   casebook says that their weighings weren't kept. If that try was over and had paid for a repeat,
   the repeat is listed, since the totals count it.
@@ -184,7 +180,8 @@ for a try that's over.
 Speed was measured by hand, in Chromium. No move replays a kept try, but each saves them all, at up
 to 180 bytes a try. A weighing takes 10 to 20 ms with none or with 1,000, and about 50 ms with
 10,000. A part of 1,000 tries opens in a quarter of a second. Only the tries near the view are
-drawn, and Salim's remarks follow within about a second.
+drawn. Salim's remarks usually follow within a second, and took 3 s after eight tries at Yusuf's that
+each wasted two weighings or more.
 
 The chimes are played in one test, but nothing checks how they sound.
 

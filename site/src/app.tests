@@ -75,6 +75,33 @@ test "starting over asks first" {
   expect tab.is_visible("Begin the round")
 }
 
+const warning = "This morning’s casebook will be erased"
+
+test "both ways to leave a round say that its casebook will be erased, and can be declined" {
+  (stalls, button) = each((0, "Start over"), (7, "Start over"), (7, "Walk another morning"))
+  tab = walk_past(stalls)
+  (saved, shown) = (tab.stored(:local, "bakers-words"), tab.screen())
+  tab.click(button)
+  expect tab.count(css("dialog"), showing: warning) == 1
+  if each(true, false) { tab.click("Stay") } else { tab.press("escape") }
+  expect tab.stored(:local, "bakers-words") == saved and tab.screen() == shown
+  tab.click(button)
+  tab.click("Leave it")
+  expect tab.is_visible("Begin the round")
+}
+
+test "the last screen's casebook is all there after a change of mind and a reload" {
+  set_time_limit(120s)
+  tab = walk_past(7)
+  tab.click("Walk another morning")
+  expect tab.count(css("dialog"), showing: warning) == 1
+  tab.click("Stay")
+  tab.reload()
+  expect tab.is_visible("The city is awake.")
+  tab.click("Casebook")
+  expect tab.count(css(".casebook [role=tab]")) == 7
+}
+
 test "reading the rules leaves the pans as they were" {
   tab = begin_morning_one()
   load_pans(tab, "father", "never")
@@ -164,6 +191,33 @@ test "a question that was left open doesn't erase the round that another tab has
   weigh(second, "father", "never")
   first.click("Leave it")
   expect second.is_visible("Morning no. 2") and second.is_visible("4 weighings left")
+}
+
+test "nor does the last screen's question erase the round that another tab has begun since" {
+  first = walk_past(7)
+  second = open_tab("/")
+  first.click("Walk another morning")
+  leave_round(second)
+  second.type("Morning no.", "2")
+  second.click("Begin the round")
+  first.click("Leave it")
+  expect first.is_visible("Morning no. 2") and second.is_visible("Morning no. 2")
+}
+
+test "a question doesn't erase another tab's casebook, even if its screen is the same" {
+  first = begin_morning_one()
+  second = open_tab("/")
+  name(first, "A")
+  first.click("Hear the plea again")
+  first.click("Start over")
+  leave_round(second)
+  second.type("Morning no.", "1")
+  second.click("Begin the round")
+  name(second, "F")
+  second.click("Hear the plea again")
+  saved = second.stored(:local, "bakers-words")
+  first.click("Leave it")
+  expect second.stored(:local, "bakers-words") == saved
 }
 
 test "Mute in a tab that slept through another's Mute leaves the sound off" {

@@ -9,6 +9,12 @@ import ./scene { Scene }
 import ./stall { Stall }
 import ./title { Title }
 
+// No press erases a casebook without asking first. The round's own moves only add to it, and
+// beginning a round never replaces one.
+claim before game.abandon() { dialog.confirm returned true }
+claim never uses game.change_round except [game.abandon, game.begin, game.play]
+claim never uses Storage.set except [game.change_round, game.set_sound, game.set_apprentice]
+
 view Page() {
   <div class="market dark" style.--dawn={game.scene?.caught.size else 0}>
     if game.scene is some(scene) and game.morning_number is some(morning) {

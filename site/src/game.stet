@@ -50,7 +50,11 @@ fn play(move: pure fn(edit Round)) {
 
 pub fn begin(morning: Morning?) {
   seed = seed_for(morning)
-  change_round(round => round = Round { seed })
+  change_round(round => {
+    claim if old round is not none { round == old round }
+
+    round = Round { seed }
+  })
 }
 
 pub fn abandon() { change_round(round => round = none) }

@@ -61,7 +61,9 @@ each baker opens their part.
   whoever copies the shuffle can work them out. An edited save is believed, and a damaged one leads
   to the first screen without a notice.
 - Tabs share one round. If a tab has missed another's move, its next move only brings it up to date.
-  **Start over** erases nothing if another tab has played since it asked.
+- **Start over** and **Walk another morning** both ask first, and say that this morning's casebook
+  will be erased. Declining changes nothing, and nor does accepting if another tab has changed the
+  round since the question was asked.
 
 ### The casebook
 
@@ -134,6 +136,9 @@ is drawn and saved as it was given. And they don't rule out a panic, which stops
   changes or removes a try, though leaving the round erases them all. The letters left after a
   weighing are exactly those that weren't yet cleared. A weighing that's said to have cleared a
   letter is the one that did. Listing a repeat that an older page charged for is only tested.
+- **Leaving a round.** The page erases a round only after a question has been answered yes, and
+  beginning a round never replaces one. What the question says, and that it spares a round which
+  another tab has changed, are only tested.
 - **The casebook's secrets.** It has only tries that are over, and depends on no false letter but
   theirs. It tells a baker's story, and names which way their letter is false, just when their pane
   is lit. A reader may still work things out sooner: a mistake's tilts and its marks ○ and ● can show

@@ -79,21 +79,7 @@ view TopBar(morning: Int, on.read) {
     </button>
     <button class="ghost small" on.click={on.read()}>"Casebook"</button>
     <button class="ghost small" on.click={@shows_help = true}>"Rules"</button>
-    <button class="ghost small" on.click={await start_over()}>"Start over"</button>
+    <button class="ghost small" on.click={game.ask_to_leave()}>"Start over"</button>
   </header>
   if @shows_help { <Help on.close={@shows_help = false}/> }
-}
-
-fn start_over() {
-  asked_about = (game.morning_number, game.scene)
-  is_sure = await dialog.confirm(
-    "Leave this round?",
-    detail: "The window will go dark again.",
-    accept: "Leave it",
-    decline: "Stay",
-    is_destructive: true,
-  )
-
-  // Another tab may have played on, or begun a new round, while the question was open.
-  if is_sure and (game.morning_number, game.scene) == asked_about { game.abandon() }
 }

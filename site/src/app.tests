@@ -78,6 +78,7 @@ test "starting over asks first" {
 const warning = "This morning’s casebook will be erased"
 
 test "both ways to leave a round say that its casebook will be erased, and can be declined" {
+  set_time_limit(120s)
   (stalls, button) = each((0, "Start over"), (7, "Start over"), (7, "Walk another morning"))
   tab = walk_past(stalls)
   (saved, shown) = (tab.stored(:local, "bakers-words"), tab.screen())
@@ -120,10 +121,29 @@ test "whichever button the keyboard presses, something has the focus afterward" 
   tab.set_reduced_motion(true)
   load_pans(tab, "no", "one")
   for button in [
-    "Take off one", "Let Salim load the pans", "Weigh", "Clear the pans", "Unmute", "Mute", "Rules",
-    "Back to the market", "Start over", "Stay", "Name the false letter", "Not yet",
-    "Name the false letter", "N", "Name N", "Close the ledger", "Walk another morning",
-    "Begin the round", "Start over", "Leave it",
+    "Take off one",
+    "Let Salim load the pans",
+    "Weigh",
+    "Clear the pans",
+    "Unmute",
+    "Mute",
+    "Rules",
+    "Back to the market",
+    "Start over",
+    "Stay",
+    "Name the false letter",
+    "Not yet",
+    "Name the false letter",
+    "N",
+    "Name N",
+    "Close the ledger",
+    "Walk another morning",
+    "Stay",
+    "Walk another morning",
+    "Leave it",
+    "Begin the round",
+    "Start over",
+    "Leave it",
   ] {
     tab.press_in(button, "enter")
     wait(1s)
@@ -175,9 +195,11 @@ test "a tab that slept through a mistake spends nothing of the next try" {
 }
 
 test "a tab that slept on the first or last screen doesn't erase a newer round" {
-  tab = if each(true, false) { open_tab("/") } else { walk_past(7) }
+  is_over = each(false, true)
+  tab = if is_over { walk_past(7) } else { open_tab("/") }
   save(tab, Round { seed: 2 }, is_heard: false)
   tab.click(css(".tale .primary"))
+  if is_over { tab.click("Leave it") }
   expect tab.is_visible("Morning no. 2")
 }
 

@@ -269,6 +269,7 @@ test "on the last screen a lucky catch is called so, and each baker opens their 
   }
 
   tab.click("Walk another morning")
+  tab.click("Leave it")
   tab.click("Begin the round")
   tab.click("Casebook")
   expect_empty(tab)

@@ -33,7 +33,7 @@ pub view Finale(scene: Scene, on.read: Baker) {
       </ol>
       <small class="muted">"Choose a baker to read their part of the casebook."</small>
       <p class="summary">{summary(scene.catches)}</p>
-      <div><Onward on.press={game.abandon()}>"Walk another morning"</Onward></div>
+      <div><Onward on.press={game.ask_to_leave()}>"Walk another morning"</Onward></div>
     </div>
   </main>
 }

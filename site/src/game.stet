@@ -1,6 +1,7 @@
 // The page's state, which is saved at every change so that a reload gives no weighing back.
 import json { Json }
 import storage
+import widgets/dialog
 import ./bakers { Baker }
 import ./balance { Load }
 import ./history { Part }
@@ -53,11 +54,27 @@ pub fn begin(morning: Morning?) {
   change_round(round => {
     claim if old round is not none { round == old round }
 
-    round = Round { seed }
+    if round is none { round = Round { seed } }
   })
 }
 
-pub fn abandon() { change_round(round => round = none) }
+fn abandon() { change_round(round => round = none) }
+
+pub action ask_to_leave() {
+  skip if running
+
+  asked_about = copy @saved.value.round
+  is_sure = await dialog.confirm(
+    "Leave this round?",
+    detail: "This morning’s casebook will be erased, and the window will go dark again.",
+    accept: "Leave it",
+    decline: "Stay",
+    is_destructive: true,
+  )
+
+  // Another tab may have played on, or begun a new round, while the question was open.
+  if is_sure and @saved.value.round == asked_about { abandon() }
+}
 
 pub fn weigh(load: Load) { play(round => round.weigh(load)) }
 

@@ -77,6 +77,7 @@ test "the last baker's letter is heavy, and the last screen adds up the round" {
   expect tab.is_visible("1 of 7 proved by the balance, with 3 weighings and 0 apologies.")
   expect tab.texts(css(".bakers b:not(.lucky)")) == ["I"]
   tab.click("Walk another morning")
+  tab.click("Leave it")
   expect tab.count(css(".pane.lit")) == 0
 }
 

@@ -83,7 +83,8 @@ function tabOf(send, address) {
     },
 
     press: label => until(label => {
-      const button = [...document.querySelectorAll("button")].find(other => other.textContent === label)
+      const top = document.querySelector("dialog[open]") ?? document
+      const button = [...top.querySelectorAll("button")].find(other => other.textContent === label)
       button?.click()
       return button !== undefined
     }, label),
@@ -94,7 +95,6 @@ function tabOf(send, address) {
       await until((width, size) => {
         return innerWidth === width && parseFloat(getComputedStyle(document.documentElement).fontSize) >= size
       }, width, textSize)
-      await run(() => new Promise(done => requestAnimationFrame(() => requestAnimationFrame(done))))
     },
   }
 }
@@ -102,7 +102,7 @@ function tabOf(send, address) {
 export async function withTab(steps) {
   const server = await serve(process.env.SITE)
   const profile = mkdtempSync(join(tmpdir(), "bakers-words-"))
-  const flags = ["--headless", "--remote-debugging-pipe", "--hide-scrollbars", `--user-data-dir=${profile}`]
+  const flags = ["--headless", "--remote-debugging-pipe", `--user-data-dir=${profile}`]
 
   // Chromium won't start as root with its sandbox on.
   if (process.getuid() === 0) flags.push("--no-sandbox")

@@ -7,10 +7,10 @@ word against word, name the letter, and light a pane in the window of the waking
 It's HTML and SVG, written in Stet. Stet's pages are experimental, and this one has been tried only
 in Chromium.
 
-    stet run --watch    # serves the page
-    stet test           # runs the tests, some of which need Chromium
-    stet prove          # proves the claims
-    stet release        # writes the site to site/dist
+    stet run --watch      # serves the page
+    stet test --scripts   # runs the tests, some of which need Chromium
+    stet prove            # proves the claims
+    stet release          # writes the site to site/dist
 
 ## How to play
 
@@ -60,6 +60,8 @@ each baker opens their part.
 - A morning's number may spoil it. Starting the same morning over gives the same letters, and
   whoever copies the shuffle can work them out. An edited save is believed, and a damaged one leads
   to the first screen without a notice.
+- From 320 px wide, with text of up to 24 px, no screen is cut off or scrolls sideways. Text keeps the
+  reader's size. Where there's no room, strips shrink, and the casebook's beam goes under its pans.
 - Tabs share one round. If a tab has missed another's move, its next move only brings it up to date.
 - **Start over** and **Walk another morning** both ask first, and say that this morning's casebook
   will be erased. Declining changes nothing, and nor does accepting if another tab has changed the
@@ -175,6 +177,8 @@ the morning's number. Someone who copied the shuffle could work a letter out fro
   the last screen's totals, the rest of Salim's advice, the casebook's pages, dragging by mouse and
   by finger, slow taps, quick and slow double clicks, and the keyboard's focus. The words that a
   screen reader is given for a weight are tested, but no screen reader has been tried.
+- That the screens fit a phone with larger text. test/larger_text.mjs measures them in Chromium, at
+  nine sizes, and no real phone has been tried.
 - That every letter of every plea is some morning's false one.
 
 Two things are checked as the page runs: that a typed morning is in range, and that a save can be

@@ -40,10 +40,13 @@ button:not(.plain, .ghost, .primary, .danger) { border: 1px solid #e6b45570; bac
 button:not(.plain, .primary, .danger, :disabled):hover { background: #ffffff1f }
 
 button.primary {
-  padding-inline: 1.3rem;
+  max-width: 100%;
+  height: auto;
+  padding: 0.3rem 1.3rem;
   background: var(--brass);
   color: var(--lead);
   font-weight: 700;
+  white-space: normal;
 }
 
 button.primary:hover { background: #f5cb78 }
@@ -77,6 +80,11 @@ dialog h2 { font-size: 1.6rem }
 @media (max-width: 52rem) {
   .spread { grid-template-columns: minmax(0, 34rem); padding-inline: 1.1rem }
   .spread > .window { max-width: 13rem; margin: auto }
+}
+
+/* A phone with larger text has little room for margins. */
+@media (max-width: 19rem) {
+  dialog { padding: 0.75rem }
 }
 
 @keyframes appear { from { opacity: 0 } }

@@ -60,7 +60,7 @@ const screens = [
     shows: ["Proved by the balance"],
   },
   { name: "the naming", round: roundAt(1), presses: ["Name the false letter", "E"], shows: ["Name E"] },
-  { name: "a catch", round: roundAt(6, [], "N"), shows: ["The N is heavy."] },
+  { name: "a catch", round: roundAt(3, [], "H"), shows: ["The H is hollow."] },
   { name: "an apology", round: roundAt(6, [], "T"), shows: ["The T is true."] },
   {
     name: "the casebook, with a weight held back",

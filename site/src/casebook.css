@@ -65,14 +65,14 @@
 .several + .story { min-height: calc(100cqh - 6rem); align-content: start }
 
 @media (max-width: 36rem), (max-height: 30rem) {
-  .casebook:has(.leaf) { width: 100vw; height: 100dvh; max-height: none; border: 0; border-radius: 0 }
+  .casebook:has(.leaf) { width: 100%; height: 100dvh; max-height: none; border: 0; border-radius: 0 }
   .cover { gap: 0.25rem 0.6rem; padding: 0.5rem 0.7rem }
   .cover h2 { font-size: 1.15rem }
   .cover label { font-size: 0.88rem }
   .thumbs { padding: 0 0.3rem }
   .thumbs :global([role="tab"]) { flex-basis: 3.4rem }
-  .thumbs :global(.portrait) { width: 2.1rem }
-  .leaf { padding-inline: 0.9rem }
+  .thumbs :global(.portrait) { width: 2.1rem; max-width: 100% }
+  .leaf, .blank { padding-inline: min(0.9rem, 4vw) }
 
   /* A portrait has to do for the eye, but a screen reader still needs the name. */
   .called { position: absolute; width: 1px; height: 1px; overflow: hidden; clip-path: inset(50%) }

@@ -13,7 +13,7 @@
   font-size: 0.94rem;
 }
 
-.counter.sparse { padding-top: 1.2rem; font-size: 1.25rem }
+.counter.sparse { padding-top: 1.2rem; font-size: min(1.25rem, 7.5vw) }
 
 .strip {
   position: relative;

@@ -6,7 +6,7 @@
   border-top: 1px solid var(--rule);
 }
 
-header { display: flex; gap: 0.75rem; align-items: center; justify-content: space-between }
+header { display: flex; flex-wrap: wrap; gap: 0.3rem 0.75rem; align-items: center; justify-content: space-between }
 h4 { margin: 0; font-size: 1.3rem; font-weight: 400 }
 
 .verdict { padding: 0.1rem 0.7rem; border: 1px solid; border-radius: 1rem; font-size: 0.88rem }
@@ -102,4 +102,23 @@ circle { stroke-width: 1 }
   .pans { grid-template-columns: 1fr auto 1fr; column-gap: 0.2rem; font-size: 0.68rem }
   .pans svg { width: 2rem }
   .pans em { font-size: 0.72rem }
+}
+
+/* On a page this narrow for its text, the beam goes under the pans to leave them the whole width.
+   The strips shrink only if the pans' longest words still wouldn't fit side by side. */
+@container (width < 20.5rem) {
+  li, .remark { padding-inline: 0.25rem }
+
+  .pans {
+    grid-template-columns: 1fr 1fr;
+    font-size: min(0.68rem, (100cqw - 2.2rem) / var(--letters) / 1.3);
+  }
+
+  .pans svg { grid-area: 2 / 1 / 3 / 3; justify-self: center; width: 1.7rem; margin-top: 0.5rem }
+  .dish { padding-inline: 0.1rem }
+  .weight { align-self: start }
+  .weight.right { grid-column: 2 }
+
+  /* Salim's load has no tilt to show, so it reads downward, like a sentence. */
+  .instead .pans { grid-template-columns: 1fr; font-size: 0.68rem }
 }

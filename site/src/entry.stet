@@ -43,7 +43,7 @@ pub view Entry(past: PastTry, known_fault: Fault?, is_last: Bool) {
     <ol>
       for i, weighing in past.weighings key i {
         <li>
-          <Pans tilt={weighing.tilt}>
+          <Pans words={past.plea.words} load={weighing.load} tilt={weighing.tilt}>
             view pan(side) {
               <Pan
                 words={past.plea.words}
@@ -113,15 +113,22 @@ view Remark(past: PastTry, came: Tilt, judgment: Judgment?) {
 view Instead(words: [Text], load: Load) {
   <figure class="instead">
     <figcaption>"He would have weighed"</figcaption>
-    <Pans tilt={none}>
+    <Pans words={words} load={load} tilt={none}>
       view pan(side) { <Pan words={words} load={load} side={side}/> }
     </Pans>
   </figure>
 }
 
+// A heap can wrap and a word can't, so the pans need room for the longest word on each.
+fn letters_across(words: [Text], load: Load) -> Int {
+  [Place.left, Place.right].sum(
+    side => positions_on(load, side).map(at => words[at].size).max() else 0
+  )
+}
+
 // A load in glass. One that was never weighed gets no beam, which would be taken for a level one.
-view Pans(tilt: Tilt?, pan: view(Place)) {
-  <div class="pans" data-tilt={tilt?.name}>
+view Pans(words: [Text], load: Load, tilt: Tilt?, pan: view(Place)) {
+  <div class="pans" data-tilt={tilt?.name} style.--letters={letters_across(words, load)}>
     pan(:left)
     if tilt is none {
       <em>"against"</em>

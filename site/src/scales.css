@@ -73,3 +73,8 @@ svg { display: block; width: 100%; overflow: visible }
   line-height: 4.2cqw;
   text-align: center;
 }
+
+/* Larger text stands taller than the pan's brass, and would be lost against the night. */
+@media (max-width: 19rem) {
+  .tally { paint-order: stroke; -webkit-text-stroke: 0.25em var(--brass) }
+}

@@ -2,7 +2,7 @@
   display: flex;
   flex-wrap: wrap;
   gap: 0.25em;
-  font-size: clamp(1.3rem, 2.7vw, 2.1rem);
+  font-size: clamp(min(1.3rem, 8.5vw), 2.7vw, 2.1rem);
   letter-spacing: 0;
 }
 

@@ -104,8 +104,8 @@ export async function withTab(steps) {
   const profile = mkdtempSync(join(tmpdir(), "bakers-words-"))
   const flags = ["--headless", "--remote-debugging-pipe", `--user-data-dir=${profile}`]
 
-  // Chromium won't start as root with its sandbox on.
-  if (process.getuid() === 0) flags.push("--no-sandbox")
+  // Stet's own tests go by this setting too.
+  if (process.env.STET_NO_BROWSER_SANDBOX === "1") flags.push("--no-sandbox")
   const browser = spawn(findChromium(), flags, { stdio: ["ignore", "ignore", "ignore", "pipe", "pipe"] })
   const ended = once(browser, "exit")
   const sendToBrowser = connect(browser)

@@ -1,5 +1,9 @@
-import test_tabs { BrowserTab, css }
-import ./playing { begin_morning_one, name, weigh }
+import test_tabs { BrowserTab, css, open_tab }
+import ./bakers { Baker }
+import ./balance { Place }
+import ./history { arriving_at }
+import ./playing { begin_morning_one, save, weigh }
+import ./round { Round, Visit }
 
 with test_tabs
 
@@ -28,4 +32,33 @@ test "a screen reader hears Salim's cross-outs, or with him off just the player'
   tab.click("C, crossed out")
   tab.click("Name C")
   expect tab.is_visible("A lucky guess")
+}
+
+// Each load is of the first baker's 23 words, of which the others take as many as they said.
+test "a screen reader is told of each letter just what the eye is, and no more" (
+  seed: u16,
+  apologies: u8,
+  loads: [[Place; 23]; 2],
+  by_hand: List<Letter>,
+) {
+  set_time_limit(120s)
+  baker = each(Baker.yusuf, Baker.farrukh, Baker.umm_khalil)
+  words = baker.plea().words
+  var round = Round { ..arriving_at(baker), seed, visit: Visit { apologies, crossed_out: by_hand } }
+  for load in loads { round.weigh(load[..words.size]) }
+  by_salim = round.scene().inquiry?.cleared() else panic("a stall has an inquiry")
+  tab = open_tab("/")
+  save(tab, round)
+  for crossed_out in [by_salim, by_hand] {
+    tab.click("Name the false letter")
+    letters = letters_in(words)
+    expect tab.texts(css(".letters .cleared"))
+      == letters.filter(letter => crossed_out.has(letter)).map(letter => "{Char(letter)}")
+    expect heard(tab) == letters.map(letter => {
+      if crossed_out.has(letter) { "{Char(letter)}, crossed out" } else { "{Char(letter)}" }
+    })
+
+    tab.click("Not yet")
+    tab.click("Salim, your apprentice, helps")
+  }
 }

@@ -52,6 +52,7 @@ test "two false letters give the same page until a tilt that's paid for tells th
   for tab in [one, other] { load_pans(tab, "home", "here") }
   for tab in [one, other] { tab.click("Name the false letter") }
   expect shown(one) == shown(other)
+  expect values_of(one, "aria-label") == values_of(other, "aria-label")
   for tab in [one, other] { tab.click("Not yet") }
   expect shown(one) == shown(other)
   for attribute in ["title", "aria-description", "class", "style", "data-tilt"] {

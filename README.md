@@ -49,6 +49,8 @@ each baker opens their part.
 - Salim's search is short, so he can rarely miss a sure weighing. Of all 6,534 sets of suspects with
   two or three letters at Farrukh's, he misses a last weighing in 13, which each need six words or
   more.
+- When you name a letter, those that are crossed out are dimmed, and a screen reader hears "crossed
+  out" with just those. With Salim off, they're only your own cross-outs. They can still be chosen.
 - A right guess lights the pane too, but is called lucky. A wrong letter costs an apology, and the
   stall begins again with a different false letter. The apology shows the old one, which counts as
   cleared for that next try.
@@ -170,13 +172,15 @@ the morning's number. Someone who copied the shuffle could work a letter out fro
   that's every case that a seed can pick. The prover can't run the search, so run these tests after
   changing any word of a plea.
 - That the page itself keeps the secret. At two stalls, a test plays two false letters side by side
-  and compares the screens. At one it also compares tooltips, classes and styles, outside the pictures.
+  and compares the screens. At one it also compares tooltips, classes, styles and a screen reader's
+  labels, outside the pictures.
 - That the casebook's pages don't show a story, or call the last letter heavy, before the catch.
 - Saving and loading a round and its casebook, sharing them between tabs, and opening an older save.
 - All that's drawn or pressed: the beam, the ledger, the slate, the forecast, the window, adding up
   the last screen's totals, the rest of Salim's advice, the casebook's pages, dragging by mouse and
   by finger, slow taps, quick and slow double clicks, and the keyboard's focus. The words that a
-  screen reader is given for a weight are tested, but no screen reader has been tried.
+  screen reader is given for a weight and for a crossed-out letter are tested, but no screen reader
+  has been tried.
 - That the screens fit a phone with larger text. test/larger_text.mjs measures them in Chromium, at
   nine sizes, and no real phone has been tried.
 - That every letter of every plea is some morning's false one.

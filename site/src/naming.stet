@@ -41,9 +41,11 @@ view Choice(letters: [Letter], cleared: [Letter], first_choice: Letter?, on.clos
       <h2>"Which letter is false?"</h2>
       <div class="letters">
         for letter in letters {
+          is_crossed_out = cleared.has(letter)
           <button
             class="plain"
-            class.cleared={cleared.has(letter)}
+            class.cleared={is_crossed_out}
+            aria-label={if is_crossed_out { "{Char(letter)}, crossed out" } else { none }}
             aria-pressed={@chosen == letter}
             on.click={@chosen = letter}
           >

@@ -1,3 +1,4 @@
+import random
 import test_tabs { BrowserTab, css, open_tab }
 import ./bakers { Baker }
 import ./balance { Place }
@@ -34,18 +35,16 @@ test "a screen reader hears Salim's cross-outs, or with him off just the player'
   expect tab.is_visible("A lucky guess")
 }
 
-// Each load is of the first baker's 23 words, of which the others take as many as they said.
-test "a screen reader is told of each letter just what the eye is, and no more" (
-  seed: u16,
-  apologies: u8,
-  loads: [[Place; 23]; 2],
-  by_hand: List<Letter>,
-) {
+// A run takes a second, so the cases are drawn from a few seeds.
+test "a screen reader is told of each letter just what the eye is, and no more" {
   set_time_limit(120s)
-  baker = each(Baker.yusuf, Baker.farrukh, Baker.umm_khalil)
+  (baker, seed) = (Baker.all[each(0..Baker.all.size)], each(1..=4))
   words = baker.plea().words
-  var round = Round { ..arriving_at(baker), seed, visit: Visit { apologies, crossed_out: by_hand } }
-  for load in loads { round.weigh(load[..words.size]) }
+  var rng = random.new(seed * 7 + Int(baker))
+  by_hand = letters_in(words).filter(_ => rng.below(3) == 0)
+  visit = Visit { apologies: rng.below(3), crossed_out: by_hand }
+  var round = Round { ..arriving_at(baker), seed, visit }
+  for _ in 1..seed { round.weigh(words.map(_ => Place.all[rng.below(3)])) }
   by_salim = round.scene().inquiry?.cleared() else panic("a stall has an inquiry")
   tab = open_tab("/")
   save(tab, round)

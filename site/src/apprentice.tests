@@ -1,5 +1,7 @@
 import test_tabs { BrowserTab, css, open_tab }
-import ./playing { begin_morning_one, drawn_tilt, load_pans, save, spelled, walk_past, weigh }
+import ./casebook { open_round, remarks }
+import ./history { arriving_at }
+import ./playing { begin_morning_one, drawn_tilt, load_pans, name, save, spelled, walk_past, weigh }
 import ./round { Catch, Round }
 
 with test_tabs
@@ -58,6 +60,10 @@ test "Salim says unasked that he can't tell M, N and T apart in one weighing" {
   weigh(tab, "goes", "here")
   expect drawn_tilt(tab) == "level" and standing(tab) == "M○●N○●T○●"
   expect tab.texts(css(".advice")) == [no_way_for_three]
+  tab.click("Clear the pans")
+  tab.click("Let Salim load the pans")
+  expect tab.texts(css(".advice")) == ["“I can’t see a sure way from here. We may need luck.”"]
+  expect tab.count(css(".pan .glass")) == 0
 }
 
 test "Salim says unasked that he can't tell E, H and R apart in one weighing" {
@@ -76,6 +82,25 @@ test "Salim asks for a last weighing that he can make, and his button loads it" 
     == ["“2 letters could still be false. The last weighing must send each a different way.”"]
   tab.click("Let Salim load the pans")
   expect spelled(tab, ".forecast dd").sorted() == ["I", "S", "none"] and tab.is_enabled("Weigh")
+}
+
+test "Salim finds a last weighing that takes six words, and calls the way to it sure" {
+  set_time_limit(120s)
+  tab = open_round(Round { ..arriving_at(:farrukh), seed: 2 })
+  weigh(tab, "home", "true")
+  weigh(tab, "i true", "these")
+  weigh(tab, "a home true", "stranger")
+  expect drawn_tilt(tab) == "left"
+  expect tab.texts(css(".advice"))
+    == ["“3 letters could still be false. The last weighing must send each a different way.”"]
+  tab.click("Let Salim load the pans")
+  forecast = spelled(tab, ".forecast dd").map(text => text.replace("○", "").replace("●", ""))
+  expect forecast.sorted() == ["A", "G", "N"]
+  tab.click("Weigh")
+  name(tab, "A")
+  expect tab.is_visible("Proved by the balance")
+  tab.click("Look back")
+  expect remarks(tab) == List.filled(4, "Sure. No tilt would have left it to luck.")
 }
 
 test "an inspector who walks alone gets no help, until he calls Salim" {

@@ -51,6 +51,11 @@ pub fn sure_load(words: [Text], suspects: [Flaw], weighings: Int) -> Load? {
   claim if result is not none { is_solvable(words, suspects, weighings) }
   claim if weighings == 1 and result is some(load) { sends_apart(words, suspects, load) }
 
+  // With one weighing left, he never speaks of luck while there's a sure way.
+  claim if weighings == 1 and not is_settled(suspects) {
+    (result is not none) == is_solvable(words, suspects, 1)
+  }
+
   if weighings <= 0 { return none }
   for load in promising_loads(words, suspects, weighings) {
     is_sure = is_fair(words, load) and Tilt.all.all(seen => {

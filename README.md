@@ -46,9 +46,8 @@ each baker opens their part.
 - With one weighing left, Salim asks for one that sends each letter a different way only when his
   button would load it. Otherwise he says that he can't see a sure way, or, of more than three
   letters, that they're too many.
-- Salim's search is short, so he can rarely miss a sure weighing. Of all 6,534 sets of suspects with
-  two or three letters at Farrukh's, he misses a last weighing in 13, which each need six words or
-  more.
+- With one weighing left, Salim finds a sure load whenever there is one, however many words it takes.
+  With more left, his search is short, so he may miss a sure way, and doubt a weighing that left one.
 - When you name a letter, those that are crossed out are dimmed, and a screen reader hears "crossed
   out" with just those. With Salim off, they're only your own cross-outs. They can still be chosen.
 - A right guess lights the pane too, but is called lucky. A wrong letter costs an apology, and the
@@ -130,11 +129,11 @@ is drawn and saved as it was given. And they don't rule out a panic, which stops
 - **The secret.** Until you name a letter, a stall tells you nothing of it but the tilts that you
   paid for, and the letter that a mistake has just shown.
 - **A hint.** When Salim loads the pans, the letter can still be found in the weighings that remain,
-  whatever the beam does. That he finds a load is only tested, and so is his opening tip of "father"
-  against "never."
-- **His last weighing.** While several letters are left, if Salim asks for a weighing that sends
-  each a different way, there is one, and the balance would take it. That he asks whenever his
-  button would load one is only tested.
+  whatever the beam does. That he finds a load with two or more weighings left is only tested, and so
+  is his opening tip of "father" against "never."
+- **His last weighing.** With one weighing and several letters left, Salim finds a load exactly when
+  some load of any size sends each letter a different way. He asks for such a weighing just then, and
+  the balance would take it.
 - **The casebook is true to the play.** When a letter is named, the baker's part ends with that
   try: the ledger's loads and tilts, the letter named, the false letter and the verdict. No move
   changes or removes a try, though leaving the round erases them all. The letters left after a
@@ -154,10 +153,10 @@ is drawn and saved as it was given. And they don't rule out a panic, which stops
   that the page asks for the right weight for each pan, and marks the right letters.
 - **Salim's remarks.** When he calls a weighing sure, or shows a load, the letter could be found from
   there in the weighings that remained, whatever the beam did. When he doubts one, the tilt that he
-  gives could have come, and leaves several letters and no way that he can find. That doesn't prove
-  that there was none. He speaks of unspent weighings just when some remained and several letters
-  were left. Which tilt he picks, when he says "too many," and that his load is his button's, are
-  only tested.
+  gives could have come, and leaves several letters and no way that he can find. With one weighing
+  to come there really was none, but with more there may have been. He speaks of unspent weighings
+  just when some remained and several letters were left. Which tilt he picks, when he says "too
+  many," and that his load is his button's, are only tested.
 - **A morning** that's typed is the seed, and a blank one is drawn from all 99999.
 
 The proofs of the secrets cover what the screens are told of a round. Three lines of package.stet,
@@ -171,6 +170,8 @@ the morning's number. Someone who copied the shuffle could work a letter out fro
   every suspect, on a first try and after any mistake, and always end certain. By the proofs above,
   that's every case that a seed can pick. The prover can't run the search, so run these tests after
   changing any word of a plea.
+- That Salim's search for a last weighing ends soon. At the three long pleas, a test finds one for
+  every two or three letters, so he never has to go through all their loads.
 - That the page itself keeps the secret. At two stalls, a test plays two false letters side by side
   and compares the screens. At one it also compares tooltips, classes, styles and a screen reader's
   labels, outside the pictures.
@@ -194,15 +195,18 @@ Speed was measured by hand, in Chromium. No move replays a kept try, but each sa
 to 180 bytes a try. A weighing takes 10 to 20 ms with none or with 1,000, and about 50 ms with
 10,000. A part of 1,000 tries opens in a quarter of a second. Only the tries near the view are
 drawn. Salim's remarks usually follow within a second, and took 3 s after eight tries at Yusuf's that
-each wasted two weighings or more.
+each wasted two weighings or more. His full search for a last weighing runs only when the short one
+fails, and takes about 15 ms at Farrukh's, where the slowest of some 700 presses of his button took
+0.3 s.
 
 The chimes are played in one test, but nothing checks how they sound.
 
 ## The code
 
-In site/src, the rules are in `words`, `balance`, `inquiry`, `strategy`, `round` and `hindsight`,
-and the pleas and stories in `bakers`. `game` holds the saved state, and `scene` and `history` are
-what the views are told of it. The rest draws the page, starting from `app`.
+In site/src, the rules are in `words`, `balance`, `inquiry`, `strategy`, `last_weighing`, `round`
+and `hindsight`, and the pleas and stories in `bakers`. `game` holds the saved state, and asks before
+erasing it. `scene` and `history` are what the views are told of it. The rest draws the page,
+starting from `app`.
 
 Of Stet's own parts, it uses the look, icons, dialogs, tabs, and the dragging of extra/sortable. It
 leaves sortable's lists, since words have no order on a pan and must keep their places on the

@@ -2,6 +2,7 @@
 import ./balance { Load, Place, Tilt, explaining }
 import ./history { PastTry }
 import ./inquiry { is_settled, letters_of }
+import ./last_weighing { can_be_parted }
 import ./strategy { is_solvable, sure_load }
 import ./words { Flaw }
 
@@ -45,6 +46,11 @@ pub fn judge(past: PastTry, at: Size) -> Judgment {
       and doubt.remaining == in_hand - 1
       and not is_settled(doubt.suspects)
       and sure_load(past.plea.words, doubt.suspects, doubt.remaining) is none
+  }
+
+  // With one weighing to come, there really was no sure way from there.
+  claim if result is :doubtful(doubt) and doubt.remaining == 1 {
+    not can_be_parted(past.plea.words, doubt.suspects)
   }
 
   (words, weighing) = (past.plea.words, past.weighings[at])

@@ -4,7 +4,8 @@ import ./balance { Load, Place, Tilt }
 import ./hindsight { Doubt }
 import ./history { Reason }
 import ./inquiry { Inquiry, Verdict, is_settled, letters_of }
-import ./strategy { sends_apart, sure_load }
+import ./last_weighing { can_be_parted, four_are_too_many, sends_apart }
+import ./strategy { sure_load }
 import ./words { Fault, Letter }
 
 pub table tilt_phrase(tilt: Tilt) -> Str {
@@ -46,6 +47,17 @@ fn aim(inquiry: Inquiry) -> Str {
     any load: Load {
       inquiry.refusal(load) is none and sends_apart(inquiry.plea.words, inquiry.suspects, load)
     }
+  }
+
+  // And with one weighing left, he asks for it whenever there is one.
+  claim if inquiry.weighings_left() == 1 and can_be_parted(inquiry.plea.words, inquiry.suspects) {
+    result == send_each_apart
+  }
+
+  prove if letters_of(inquiry.suspects).size > 3 {
+    not can_be_parted(inquiry.plea.words, inquiry.suspects)
+  } by {
+    four_are_too_many(inquiry.plea.words, inquiry.suspects)
   }
 
   match inquiry.weighings_left() {

@@ -2,6 +2,7 @@
 // truth.
 import ./balance { Load, Place, Tilt, compare, empty_load, explaining, true_tilt }
 import ./inquiry { is_settled, letters_of }
+import ./last_weighing { can_be_parted, is_fair, last_load, sends_apart }
 import ./words { Flaw, weight }
 
 // Trying every load of a long plea would take hours. This many handfuls covers every load of up to
@@ -22,19 +23,6 @@ pub spec fn is_solvable(words: [Text], suspects: [Flaw], weighings: Int) -> Bool
   }
 }
 
-// Whether no two of the suspects' letters could tilt the beam the same way.
-pub spec fn sends_apart(words: [Text], suspects: [Flaw], load: [Place]) -> Bool {
-  every a in suspects {
-    every b in suspects {
-      a.letter == b.letter or true_tilt(words, load, a) != true_tilt(words, load, b)
-    }
-  }
-}
-
-fn is_fair(words: [Text], load: [Place]) -> Bool {
-  load.size == words.size and load.has(:left) and load.has(:right)
-}
-
 // Returns a load after which the letter can still be found without luck, if the search finds one.
 pub fn sure_load(words: [Text], suspects: [Flaw], weighings: Int) -> Load? {
   claim if result is some(load) {
@@ -52,9 +40,7 @@ pub fn sure_load(words: [Text], suspects: [Flaw], weighings: Int) -> Load? {
   claim if weighings == 1 and result is some(load) { sends_apart(words, suspects, load) }
 
   // With one weighing left, he never speaks of luck while there's a sure way.
-  claim if weighings == 1 and not is_settled(suspects) {
-    (result is not none) == is_solvable(words, suspects, 1)
-  }
+  claim if weighings == 1 { (result is not none) == can_be_parted(words, suspects) }
 
   if weighings <= 0 { return none }
   for load in promising_loads(words, suspects, weighings) {
@@ -66,7 +52,10 @@ pub fn sure_load(words: [Text], suspects: [Flaw], weighings: Int) -> Load? {
     if is_sure { return load }
   }
 
-  none
+  if weighings > 1 { return none }
+
+  // The short search went first, since it's quick and its loads have few words.
+  last_load(words, suspects)
 }
 
 // The rest of this file only proposes loads, so it needs no proof.

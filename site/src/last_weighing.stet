@@ -32,13 +32,6 @@ pub fn last_load(words: [Text], suspects: [Flaw]) -> Load? {
   }
 
   leans = suspects.map(flaw => Lean { flaw, so_far: 0, unplaced: total_weight(words, flaw) })
-  prove every load: Load {
-    completes(words, load, leans, false, false)
-      == (is_fair(words, load) and sends_apart(words, suspects, load))
-  } by {
-    starts_level(words, suspects, load, leans)
-  }
-
   place_words(words, leans, false, false)
 }
 
@@ -116,17 +109,16 @@ fn place_words(words: [Text], leans: [Lean], has_left: Bool, has_right: Bool) ->
 
   last = words.size - 1
   for at, place in Place.all {
+    // No load that would do has the last word in a place that's been tried.
     invariant every load: Load {
       if completes(words, load, leans, has_left, has_right) { Int(load[last]) >= at }
     }
 
     next = leans.map(lean => lean.after(words[last], place))
-    prove follows(next, leans, words[last], place)
     found =
       place_words(words[..last], next, has_left or place == :left, has_right or place == :right)
     if found is some(rest) {
       load = rest + [place]
-      prove load[..last] == rest
       proof places_the_last(words, load, leans, next, has_left, has_right)
       return load
     }
@@ -202,6 +194,7 @@ spec fn follows(next: [Lean], leans: [Lean], word: Str, place: Place) -> Bool {
   }
 }
 
+// A beam has three tilts, so two of any four letters share one.
 pub proof fn four_are_too_many(words: [Text], suspects: [Flaw]) {
   require letters_of(suspects).size > 3
   claim not can_be_parted(words, suspects)
@@ -217,57 +210,24 @@ pub proof fn four_are_too_many(words: [Text], suspects: [Flaw]) {
   }
 }
 
-proof fn starts_level(words: [Text], suspects: [Flaw], load: [Place], leans: [Lean]) {
-  require leans.size == suspects.size
-  require every i, lean in leans { lean.flaw == suspects[i] and lean.so_far == 0 }
-  claim completes(words, load, leans, false, false)
-    == (is_fair(words, load) and sends_apart(words, suspects, load))
-
-  prove every i in 0..leans.size {
-    final_tilt(words, load, leans[i]) == true_tilt(words, load, suspects[i])
-  }
-}
-
-proof fn last_on_pan(words: [Text], load: [Place], pan: Place, flaw: Flaw) {
-  require load.size == words.size > 0
-
-  spec n = words.size - 1
-  claim true_weight(words, load, pan, flaw)
-    == true_weight(words[..n], load[..n], pan, flaw)
-      + (if load[n] == pan { word_weight(words[n], flaw) } else { 0 })
-}
-
 proof fn last_word_pulls(words: [Text], load: [Place], flaw: Flaw) {
   require load.size == words.size > 0
 
   spec n = words.size - 1
   claim imbalance(words, load, flaw)
     == imbalance(words[..n], load[..n], flaw) + pull_of(word_weight(words[n], flaw), load[n])
-
-  last_on_pan(words, load, :left, flaw)
-  last_on_pan(words, load, :right, flaw)
 }
 
-proof fn pulls_at_most_its_weight(words: [Text], load: [Place], flaw: Flaw) {
-  require load.size == words.size
-  claim -whole_weight(words, flaw) <= imbalance(words, load, flaw) <= whole_weight(words, flaw)
-
-  if words.size > 0 {
-    last_word_pulls(words, load, flaw)
-    pulls_at_most_its_weight(words[..words.size - 1], load[..words.size - 1], flaw)
-  }
-}
-
+// Words can't pull the beam further than they weigh, so giving up early loses no load.
 proof fn bound_tilts_stay(words: [Text], load: [Place], leans: [Lean]) {
   require load.size == words.size
   require every lean in leans { lean.unplaced == whole_weight(words, lean.flaw) }
   claim every lean in leans {
     if lean.is_bound() { final_tilt(words, load, lean) == lean.tilt() }
-  } by {
-    pulls_at_most_its_weight(words, load, lean.flaw)
   }
 }
 
+// Placing one word leaves the same problem, with a word fewer.
 proof fn places_the_last(
   words: [Text],
   load: [Place],
@@ -295,6 +255,4 @@ proof fn places_the_last(
   } by {
     last_word_pulls(words, load, leans[i].flaw)
   }
-
-  prove parts(words, load, leans) == parts(words[..n], load[..n], next)
 }

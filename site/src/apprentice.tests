@@ -1,4 +1,5 @@
 import test_tabs { BrowserTab, css, open_tab }
+import ./bakers { Baker }
 import ./casebook { open_round, remarks }
 import ./history { arriving_at }
 import ./playing { begin_morning_one, drawn_tilt, load_pans, name, save, spelled, walk_past, weigh }
@@ -49,6 +50,27 @@ test "Salim doesn't ask one weighing to tell seven letters apart" {
   expect tab.texts(css(".advice")) == [
     "“7 letters could still be false. That is too many for the weighings left, so we may need luck.”",
   ]
+}
+
+test "Salim asks for two letters to be told apart, and for more to be split three ways" {
+  (baker, left, right, said) = each(
+    (
+      Baker.umm_khalil,
+      "no",
+      "go",
+      "2 letters could still be false. Look for words that tell them apart.",
+    ),
+    (
+      Baker.yusuf,
+      "father",
+      "never",
+      "15 letters could still be false. Look for words that split them three ways, as evenly as you can.",
+    ),
+  )
+
+  tab = open_round(arriving_at(baker))
+  weigh(tab, left, right)
+  expect tab.texts(css(".advice")) == ["“{said}”"]
 }
 
 const no_way_for_three = "“3 letters could still be false. I can’t see a sure way from here.”"

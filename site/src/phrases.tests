@@ -15,6 +15,24 @@ test "Salim speaks of luck just when the beam hasn't enough ways to tell the let
   }
 }
 
+// Where a letter may be false either way, there are more suspects than letters.
+test "with weighings to spare, Salim asks for as many groups as the letters can make" {
+  faults: List<Fault> = if each(false, true) { [:hollow, :heavy] } else { [:hollow] }
+  for weighings in 2..=5 {
+    for letters in 2..=min(26, 3.pow(weighings)) {
+      word = "ABCDEFGHIJKLMNOPQRSTUVWXYZ"[..letters]
+      said = advice(Inquiry(Plea { words: [word], faults, allowed_weighings: weighings }))
+      asked = if letters >= 3 {
+        "split them three ways, as evenly as you can"
+      } else {
+        "tell them apart"
+      }
+
+      expect said == "{letters} letters could still be false. Look for words that {asked}."
+    }
+  }
+}
+
 // Each load is of the last baker's seven words, of which Dawud takes the first four.
 test "Salim asks for a last weighing just when his button would load one" (
   loads: [[Place; 7]; 6],

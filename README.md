@@ -43,6 +43,8 @@ each baker opens their part.
   however little it can teach.
 - A saved try that paid for a repeat gets that weighing back. A try is over once a letter is named,
   and then it keeps its count.
+- With two or more weighings left, Salim asks for words that tell two letters apart, or that split
+  more letters three ways, unless they're too many.
 - With one weighing left, Salim asks for one that sends each letter a different way only when his
   button would load it. Otherwise he says that he can't see a sure way, or, of more than three
   letters, that they're too many.

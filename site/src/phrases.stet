@@ -66,6 +66,7 @@ fn aim(inquiry: Inquiry) -> Str {
       "That is too many for the weighings left, so we may need luck."
     1 if sure_load(inquiry.plea.words, inquiry.suspects, 1) is not none => send_each_apart
     1 => "I can’t see a sure way from here."
+    _ if letters_of(inquiry.suspects).size == 2 => "Look for words that tell them apart."
     else => "Look for words that split them three ways, as evenly as you can."
   }
 }

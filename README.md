@@ -141,9 +141,10 @@ is drawn and saved as it was given. And they don't rule out a panic, which stops
   changes or removes a try, though leaving the round erases them all. The letters left after a
   weighing are exactly those that weren't yet cleared. A weighing that's said to have cleared a
   letter is the one that did. Listing a repeat that an older page charged for is only tested.
-- **Leaving a round.** The page erases a round only after a question has been answered yes, and
-  beginning a round never replaces one. What the question says, and that it spares a round which
-  another tab has changed, are only tested.
+- **Leaving a round.** No press reaches the function that erases a round until a question has been
+  answered yes, and beginning a round never replaces one. Otherwise `game` is trusted to change a
+  round only by the moves above. What the question says, and that it spares a round which another
+  tab has changed, are only tested.
 - **The casebook's secrets.** It has only tries that are over, and depends on no false letter but
   theirs. It tells a baker's story, and names which way their letter is false, just when their pane
   is lit. A reader may still work things out sooner: a mistake's tilts and its marks ○ and ● can show

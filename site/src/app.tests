@@ -1,6 +1,8 @@
 import json
 import test_tabs { BrowserTab, css, open_tab, wait }
-import ./playing { begin_morning_one, load_pans, name, save, spelled, walk_past, weigh }
+import ./helpers/pages {
+  begin_morning_one, leave_round, load_pans, name, save, spelled, walk_past, weigh,
+}
 import ./round { Round, Visit }
 
 with test_tabs
@@ -31,11 +33,6 @@ test "the morning may be left blank, but can't be nonsense" {
 
 fn morning_shown(tab: BrowserTab) -> Text {
   tab.texts(css(".top-bar .muted")).join("").replace("Morning no. ", "")
-}
-
-fn leave_round(tab: BrowserTab) {
-  tab.click("Start over")
-  tab.click("Leave it")
 }
 
 test "each blank morning is a new one" {

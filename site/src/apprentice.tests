@@ -1,8 +1,10 @@
 import test_tabs { BrowserTab, css, open_tab }
 import ./bakers { Baker }
-import ./casebook { open_round, remarks }
-import ./history { arriving_at }
-import ./playing { begin_morning_one, drawn_tilt, load_pans, name, save, spelled, walk_past, weigh }
+import ./helpers/pages {
+  begin_morning_one, drawn_tilt, load_pans, name, open_round, remarks, save, spelled, walk_past,
+  weigh,
+}
+import ./helpers/rounds { arriving_at }
 import ./round { Catch, Round }
 
 with test_tabs

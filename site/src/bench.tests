@@ -1,5 +1,5 @@
 import test_tabs { BrowserTab, css, wait }
-import ./playing { begin_morning_one, drawn_tilt, load_pans, spelled, strip, weigh }
+import ./helpers/pages { begin_morning_one, drawn_tilt, load_pans, spelled, strip, weigh }
 
 with test_tabs
 

@@ -1,26 +1,12 @@
 import test_tabs { BrowserTab, css, open_tab, wait }
-import ./history { arriving_at, played }
-import ./playing { begin_morning_one, load_pans, name, save, spelled, weigh }
+import ./helpers/pages {
+  begin_morning_one, leave_round, load_pans, name, open_round, read, remarks, spelled, stand_at,
+  weigh,
+}
+import ./helpers/rounds { arriving_at, played }
 import ./round { Round, Visit, answer_at }
 
 with test_tabs
-
-// The casebook's list of tries moves a test to Chromium, where walking there would be slow.
-pub fn open_round(round: Round) -> BrowserTab {
-  tab = open_tab("/")
-  save(tab, round)
-  tab
-}
-
-pub fn stand_at(baker: Baker) -> BrowserTab { open_round(arriving_at(baker)) }
-
-pub fn read(tab: BrowserTab, selector: Str) -> List<Text> { tab.texts(css(".casebook {selector}")) }
-
-// Salim's remarks follow a moment after their try.
-pub fn remarks(tab: BrowserTab) -> List<Text> {
-  wait(1s)
-  read(tab, ".remark > p").map(text => text.replace("Salim: “", "").replace("”", ""))
-}
 
 const sure = "Sure. No tilt would have left it to luck."
 
@@ -180,8 +166,7 @@ test "the casebook begins empty, leaves the pans alone, and goes with the round"
   tab.click("Casebook")
   expect read(tab, "[role=tab]") == ["Yusuf"] and read(tab, ".entry h4") == ["Try 1"]
   tab.click("Close")
-  tab.click("Start over")
-  tab.click("Leave it")
+  leave_round(tab)
   tab.type("Morning no.", "1")
   tab.click("Begin the round")
   tab.click("Casebook")
@@ -197,8 +182,7 @@ test "an open casebook follows another tab's tries, and closes when it leaves th
   expect_empty(reader)
   name(player, "F")
   expect read(reader, ".entry header") == ["Try 1 A mistake"]
-  player.click("Start over")
-  player.click("Leave it")
+  leave_round(player)
   player.click("Begin the round")
   expect reader.is_visible("Stall 1 of 7") and reader.count(css("dialog")) == 0
 }

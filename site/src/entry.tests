@@ -1,8 +1,9 @@
 import test_tabs { BrowserTab, css, open_tab }
 import ./bakers { Baker }
-import ./casebook { open_round, read, remarks, stand_at }
-import ./history { arriving_at, played }
-import ./playing { begin_morning_one, name, save, spelled, weigh }
+import ./helpers/pages {
+  begin_morning_one, name, open_round, read, remarks, save, spelled, stand_at, weigh,
+}
+import ./helpers/rounds { arriving_at, played }
 import ./round { Round, answer_at }
 
 with test_tabs

@@ -1,11 +1,10 @@
 import ./bakers { Baker }
 import ./balance { Place }
-import ./history { arriving_at, last_try, played }
+import ./helpers/rounds { arriving_at, count_caught, last_try, played }
 import ./inquiry { Inquiry }
 import ./round { Round, Visit }
-import ./strategy { count_caught }
 
-fn spelled(suspects: [Flaw]) -> Text {
+fn suspected(suspects: [Flaw]) -> Text {
   letters_of(suspects).map(letter => "{Char(letter)}").join("")
 }
 
@@ -13,14 +12,14 @@ fn offer(instead: Load?) -> Str {
   if instead is none { "no load" } else { "a load" }
 }
 
-// Salim's remarks on a first try of morning no. 1.
-fn remarks(baker: Baker, loads: Str) -> Text {
+// What Salim decides about a first try of morning no. 1, in brief.
+fn judgments(baker: Baker, loads: Str) -> Text {
   past = last_try(played(arriving_at(baker), loads, 'E'), baker)
   var said = List.filled_by(past.weighings.size, at => match judge(past, at) {
     :sure => "sure"
     :doubtful(doubt) => {
       many = if doubt.has_too_many() { "too many" } else { "no way" }
-      "{doubt.tilt.name} {spelled(doubt.suspects)}, {many}, {offer(doubt.instead)}"
+      "{doubt.tilt.name} {suspected(doubt.suspects)}, {many}, {offer(doubt.instead)}"
     }
   })
 
@@ -28,7 +27,7 @@ fn remarks(baker: Baker, loads: Str) -> Text {
   said.join("; ")
 }
 
-test remarks {
+test judgments {
   :dawud, ".LR. ..LR"                => "sure; sure"
   :dawud, "L.R. L..R"                => "left AIST, too many, a load; level AI, too many, no load"
   :dawud, ""                         => "2 unspent, a load"
@@ -38,19 +37,21 @@ test remarks {
     "right EGHMNORST, no way, a load; level MNT, no way, no load; 1 unspent, no load"
 }
 
-// The ticket's rule, word for word, on the inquiry as it stood before the weighing.
+// A weighing is sure if every tilt leaves one letter, or a sure way that Salim can see. Otherwise
+// he gives a tilt that doesn't: the one that came, or else the first that leaves most letters. This
+// model goes by the inquiry as it stood before the weighing.
 fn plain_judgment(inquiry: Inquiry, load: Load, came: Tilt) -> Judgment {
   words = inquiry.plea.words
   remaining = inquiry.weighings_left() - 1
   var worst: Doubt? = none
   for tilt in [Tilt.left, Tilt.level, Tilt.right] {
     suspects = explaining(words, inquiry.suspects, load, tilt)
-    letters = spelled(suspects).size
+    letters = suspected(suspects).size
     if letters <= 1 or sure_load(words, suspects, remaining) is not none { continue }
     instead = sure_load(words, inquiry.suspects, inquiry.weighings_left())
     doubt = Doubt { tilt, suspects, remaining, instead }
     if tilt == came { return :doubtful(doubt) }
-    if letters > (worst.map(other => spelled(other.suspects).size) else 0) { worst = doubt }
+    if letters > (worst.map(other => suspected(other.suspects).size) else 0) { worst = doubt }
   }
 
   if worst is some(doubt) { :doubtful(doubt) } else { :sure }
@@ -90,14 +91,14 @@ test "Salim judges by the plain rule, and what he calls sure or shows needs no l
     match judgment {
       :sure => expect_no_luck(inquiry, load)
       :doubtful(doubt) => {
-        expect doubt.has_too_many() == (spelled(doubt.suspects).size > [1, 3, 9][doubt.remaining])
+        expect doubt.has_too_many() == (suspected(doubt.suspects).size > [1, 3, 9][doubt.remaining])
         if doubt.instead is some(instead) { expect_no_luck(inquiry, instead) }
       }
     }
   }
 
   last = round.scene().inquiry else panic("a stall has an inquiry")
-  is_hasty = last.weighings_left() > 0 and spelled(last.suspects).size > 1
+  is_hasty = last.weighings_left() > 0 and suspected(last.suspects).size > 1
   expect haste(past)?.unspent == if is_hasty { last.weighings_left() } else { none }
   if haste(past)?.instead is some(instead) { expect_no_luck(last, instead) }
 }

@@ -1,37 +1,14 @@
 import ./balance { Load, Place, compare, empty_load, from_marks, positions_on }
+import ./helpers/rounds { arriving_at, as_letters, last_try, played }
 import ./inquiry { letters_of }
 import ./round { Catch, Round, Visit, answer_at }
-import ./words { spelling }
-
-// Morning no. 1 at this baker's stall, as a page with no casebook saved it.
-pub fn arriving_at(baker: Baker) -> Round {
-  catches = "CEEHRIN"[..Int(baker)].bytes.map(letter => Catch {
-    letter,
-    weighings: 0,
-    is_certain: false,
-    apologies: 0,
-  })
-
-  Round { seed: 1, catches }
-}
-
-// Weighs the loads that have these marks, and names a letter.
-pub fn played(take round: Round, loads: Str, named: Letter) -> Round {
-  for marks in loads.words() { round.weigh(from_marks(marks)) }
-  round.name(named)
-  round
-}
-
-pub fn last_try(round: Round, baker: Baker) -> PastTry {
-  round.part(baker).tries.last() else panic("a letter was named")
-}
 
 // Dawud's words are "here", "sit", "eat" and "rest". His false letters are I, H and R.
 test "a try has its paid weighings, and the letters that each left" {
   past = last_try(played(arriving_at(:dawud), ".LR. .RL. ..LR", 'I'), :dawud)
   expect past.weighings.map(weighing => weighing.tilt) == [:right, :right]
   expect [0, 1, 2].map(count => letters_of(past.left_after(count)))
-    == [spelling("AEHIRST"), spelling("IS"), spelling("I")]
+    == [as_letters("AEHIRST"), as_letters("IS"), as_letters("I")]
   expect (past.number, past.false_letter, past.verdict) == (1, 'I', :certain)
 }
 

@@ -1,4 +1,5 @@
-import ./words { spelling, words_of }
+import ./helpers/rounds { as_letters }
+import ./words { words_of }
 
 const four_words = Plea {
   words: words_of("Here. Sit. Eat. Rest."),
@@ -13,11 +14,11 @@ const here_against_rest: Load = [:left, :counter, :counter, :right]
 
 test "each weighing narrows the suspects, until the answer is certain" {
   var inquiry = Inquiry(four_words)
-  expect letters_of(inquiry.suspects) == spelling("AEHIRST")
+  expect letters_of(inquiry.suspects) == as_letters("AEHIRST")
   inquiry.weigh(sit_against_eat, hollow_s)
   expect inquiry.reading(sit_against_eat) == :right
-  expect letters_of(inquiry.suspects) == spelling("IS")
-  expect inquiry.cleared() == spelling("AEHRT")
+  expect letters_of(inquiry.suspects) == as_letters("IS")
+  expect inquiry.cleared() == as_letters("AEHRT")
   expect inquiry.name('S', hollow_s).verdict == :lucky
   inquiry.weigh(here_against_rest, hollow_s)
   expect inquiry.name('S', hollow_s).verdict == :certain
@@ -39,7 +40,7 @@ test "a weighing that makes no sense is refused, and costs nothing" {
 test "a letter that may be false either way is suspected twice, and listed once" {
   plea = Plea { words: words_of("No, no."), faults: [:hollow, :heavy], allowed_weighings: 1 }
   expect plea.suspects().size == 4
-  expect letters_of(plea.suspects()) == spelling("NO")
+  expect letters_of(plea.suspects()) == as_letters("NO")
 }
 
 // One word is said twice, and another has the same letters, so it always weighs as much.

@@ -2,8 +2,8 @@ import random
 import test_tabs { BrowserTab, css, open_tab }
 import ./bakers { Baker }
 import ./balance { Place }
-import ./history { arriving_at }
-import ./playing { begin_morning_one, save, weigh }
+import ./helpers/pages { begin_morning_one, save, weigh }
+import ./helpers/rounds { arriving_at }
 import ./round { Round, Visit }
 
 with test_tabs

@@ -1,5 +1,5 @@
 import test_tabs { BoundingBox, css, wait }
-import ./playing { begin_morning_one, drawn_tilt, name, save, walk_past, weigh }
+import ./helpers/pages { begin_morning_one, drawn_tilt, name, save, walk_past, weigh }
 import ./round { Catch, Round, answer_at }
 
 with test_tabs

@@ -1,6 +1,8 @@
 // Loads the pans with words that have been weighed against each other already.
 import test_tabs { BrowserTab, css }
-import ./playing { begin_morning_one, drawn_tilt, load_pans, name, save, spelled, walk_past, weigh }
+import ./helpers/pages {
+  begin_morning_one, drawn_tilt, load_pans, name, save, spelled, walk_past, weigh,
+}
 import ./round { Catch, Round, Visit, answer_at }
 
 with test_tabs

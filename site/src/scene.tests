@@ -1,6 +1,6 @@
 // Plays two mornings side by side, with different false letters, and compares the pages.
 import test_tabs { BrowserTab, css, open_tab }
-import ./playing { drawn_tilt, load_pans, save }
+import ./helpers/pages { drawn_tilt, load_pans, save }
 import ./round { Round, answer_at }
 
 with test_tabs

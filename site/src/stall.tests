@@ -1,5 +1,5 @@
 import test_tabs { css }
-import ./playing { begin_morning_one, name, spelled, walk_past, weigh }
+import ./helpers/pages { begin_morning_one, name, spelled, walk_past, weigh }
 
 with test_tabs
 

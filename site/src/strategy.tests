@@ -1,29 +1,7 @@
 import ./bakers { Baker }
+import ./helpers/rounds { after_weighing, count_caught }
 import ./inquiry { Inquiry, Plea }
 import ./words { words_of }
-
-// Follows the search's advice with each of these as the false letter. They've all tilted the beam
-// alike so far, so they get the same advice. Returns how many end in a certain answer.
-pub fn count_caught(inquiry: Inquiry, truths: [Flaw]) -> Int {
-  if is_settled(inquiry.suspects) {
-    return truths.count(
-      truth => inquiry.name(inquiry.suspects[0].letter, truth).verdict == :certain
-    )
-  }
-
-  load = sure_load(inquiry.plea.words, inquiry.suspects, inquiry.weighings_left()) else return 0
-  expect inquiry.refusal(load) is none
-  Tilt.all.sum(seen => {
-    alike = truths.filter(truth => after_weighing(inquiry, load, truth).reading(load) == seen)
-    first = alike.first() else return 0
-    count_caught(after_weighing(inquiry, load, first), alike)
-  })
-}
-
-fn after_weighing(take inquiry: Inquiry, load: Load, truth: Flaw) -> Inquiry {
-  inquiry.weigh(load, truth)
-  inquiry
-}
 
 test "every plea is solved in its weighings without luck, whichever letter is false" {
   set_time_limit(120s)

@@ -1,7 +1,9 @@
-// Steps that the page tests share.
+// What the page tests share: ways to open the page, to play on it, and to read it back.
 import json
-import test_tabs { BrowserTab, css, open_tab }
-import ./round { Round }
+import test_tabs { BrowserTab, css, open_tab, wait }
+import ../bakers { Baker }
+import ../round { Round }
+import ./rounds { arriving_at }
 
 // On morning no. 1, the false letters are C, E, E, H, R, I and N.
 pub fn begin_morning_one() -> BrowserTab {
@@ -57,4 +59,26 @@ pub fn walk_past(stalls: Int) -> BrowserTab {
 pub fn save(tab: BrowserTab, round: Round, is_heard: Bool = true) {
   text = `{"has_sound":false,"round":` + json.encode(round) + "}"
   tab.store(:local, "bakers-words", text, is_heard: is_heard)
+}
+
+// The casebook's list of tries moves a test to Chromium, where walking there would be slow.
+pub fn open_round(round: Round) -> BrowserTab {
+  tab = open_tab("/")
+  save(tab, round)
+  tab
+}
+
+pub fn stand_at(baker: Baker) -> BrowserTab { open_round(arriving_at(baker)) }
+
+pub fn read(tab: BrowserTab, selector: Str) -> List<Text> { tab.texts(css(".casebook {selector}")) }
+
+// Salim's remarks follow a moment after their try.
+pub fn remarks(tab: BrowserTab) -> List<Text> {
+  wait(1s)
+  read(tab, ".remark > p").map(text => text.replace("Salim: “", "").replace("”", ""))
+}
+
+pub fn leave_round(tab: BrowserTab) {
+  tab.click("Start over")
+  tab.click("Leave it")
 }

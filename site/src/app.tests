@@ -1,8 +1,10 @@
 import json
 import test_tabs { BrowserTab, css, open_tab, wait }
+import ./bakers { Baker }
 import ./helpers/pages {
-  begin_morning_one, leave_round, load_pans, name, save, spelled, walk_past, weigh,
+  begin_morning_one, leave_round, load_pans, name, open_round, save, spelled, weigh,
 }
+import ./helpers/rounds { arriving_at, finished_round }
 import ./round { Round, Visit }
 
 with test_tabs
@@ -19,6 +21,18 @@ test "the first baker's words become glass, and are still there after a reload" 
   expect spelled(tab, ".bench .glass").join(" ")
     == "MY FATHER LEFT ME THESE WEIGHTS AND I HAVE NEVER HAD A COMPLAINT "
       + "I POLISH THEM EVERY NIGHT COME SEE HOW THEY SHINE"
+}
+
+// So a test that opens one of these rounds begins just where a player would have got to.
+test "walking through the market saves the rounds that other tests begin from" {
+  tab = begin_morning_one()
+  for at, round in Baker.all.map(baker => arriving_at(baker)) + [finished_round()] {
+    expect tab.stored(:local, "bakers-words") is some(text) and text.contains(json.encode(round))
+    expect open_round(round, browser: "other {at}").screen() == tab.screen()
+    if at == Baker.all.size { break }
+    name(tab, "CEEHRIN"[at..at + 1])
+    tab.click(css(".tale .primary"))
+  }
 }
 
 test "the morning may be left blank, but can't be nonsense" {
@@ -76,8 +90,9 @@ const warning = "This morning’s casebook will be erased"
 
 test "both ways to leave a round say that its casebook will be erased, and can be declined" {
   set_time_limit(120s)
-  (stalls, button) = each((0, "Start over"), (7, "Start over"), (7, "Walk another morning"))
-  tab = walk_past(stalls)
+  (is_over, button) =
+    each((false, "Start over"), (true, "Start over"), (true, "Walk another morning"))
+  tab = if is_over { open_round(finished_round()) } else { begin_morning_one() }
   (saved, shown) = (tab.stored(:local, "bakers-words"), tab.screen())
   tab.click(button)
   expect tab.count(css("dialog"), showing: warning) == 1
@@ -90,7 +105,7 @@ test "both ways to leave a round say that its casebook will be erased, and can b
 
 test "the last screen's casebook is all there after a change of mind and a reload" {
   set_time_limit(120s)
-  tab = walk_past(7)
+  tab = open_round(finished_round())
   tab.click("Walk another morning")
   expect tab.count(css("dialog"), showing: warning) == 1
   tab.click("Stay")
@@ -112,7 +127,7 @@ test "reading the rules leaves the pans as they were" {
 
 test "whichever button the keyboard presses, something has the focus afterward" {
   set_time_limit(300s)
-  tab = walk_past(6)
+  tab = open_round(arriving_at(:umm_khalil))
 
   // This moves the test to Chromium, where a button that's disabled loses the focus.
   tab.set_reduced_motion(true)
@@ -193,7 +208,7 @@ test "a tab that slept through a mistake spends nothing of the next try" {
 
 test "a tab that slept on the first or last screen doesn't erase a newer round" {
   is_over = each(false, true)
-  tab = if is_over { walk_past(7) } else { open_tab("/") }
+  tab = if is_over { open_round(finished_round()) } else { open_tab("/") }
   save(tab, Round { seed: 2 }, is_heard: false)
   tab.click(css(".tale .primary"))
   if is_over { tab.click("Leave it") }
@@ -213,7 +228,7 @@ test "a question that was left open doesn't erase the round that another tab has
 }
 
 test "nor does the last screen's question erase the round that another tab has begun since" {
-  first = walk_past(7)
+  first = open_round(finished_round())
   second = open_tab("/")
   first.click("Walk another morning")
   leave_round(second)

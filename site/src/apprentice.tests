@@ -1,18 +1,14 @@
 import test_tabs { BrowserTab, css, open_tab }
 import ./bakers { Baker }
-import ./helpers/pages {
-  begin_morning_one, drawn_tilt, load_pans, name, open_round, remarks, save, spelled, walk_past,
-  weigh,
-}
+import ./helpers/pages { drawn_tilt, load_pans, name, open_round, remarks, spelled, weigh }
 import ./helpers/rounds { arriving_at }
-import ./round { Catch, Round }
 
 with test_tabs
 
 fn standing(tab: BrowserTab) -> Text { spelled(tab, ".chalk [aria-pressed=false]").join("") }
 
 test "Salim foretells each tilt, and then crosses out what the beam has cleared" {
-  tab = walk_past(5)
+  tab = open_round(arriving_at(:dawud))
   load_pans(tab, "sit", "eat")
   expect spelled(tab, ".forecast dd") == ["AE", "HRT", "IS"]
   expect tab.texts(css(".forecast dt"))
@@ -29,7 +25,7 @@ test "Salim foretells each tilt, and then crosses out what the beam has cleared"
 }
 
 test "where a letter may be heavy, Salim marks which way each could be false" {
-  tab = walk_past(6)
+  tab = open_round(arriving_at(:umm_khalil))
   load_pans(tab, "no", "go")
   expect spelled(tab, ".forecast dd") == ["G○N●", "E○●H○●M○●O○●R○●S○●T○●", "G●N○"]
   tab.click("Weigh")
@@ -37,7 +33,7 @@ test "where a letter may be heavy, Salim marks which way each could be false" {
 }
 
 test "after a wasted weighing, Salim admits that he has no sure way" {
-  tab = walk_past(5)
+  tab = open_round(arriving_at(:dawud))
   weigh(tab, "here rest", "eat")
   tab.click("Let Salim load the pans")
   expect tab.is_visible("“I can’t see a sure way from here. We may need luck.”")
@@ -47,7 +43,7 @@ test "after a wasted weighing, Salim admits that he has no sure way" {
 }
 
 test "Salim doesn't ask one weighing to tell seven letters apart" {
-  tab = walk_past(5)
+  tab = open_round(arriving_at(:dawud))
   weigh(tab, "here rest", "eat")
   expect tab.texts(css(".advice")) == [
     "“7 letters could still be false. That is too many for the weighings left, so we may need luck.”",
@@ -78,7 +74,7 @@ test "Salim asks for two letters to be told apart, and for more to be split thre
 const no_way_for_three = "“3 letters could still be false. I can’t see a sure way from here.”"
 
 test "Salim says unasked that he can't tell M, N and T apart in one weighing" {
-  tab = walk_past(6)
+  tab = open_round(arriving_at(:umm_khalil))
   weigh(tab, "no", "one")
   expect drawn_tilt(tab) == "right"
   weigh(tab, "goes", "here")
@@ -91,16 +87,14 @@ test "Salim says unasked that he can't tell M, N and T apart in one weighing" {
 }
 
 test "Salim says unasked that he can't tell E, H and R apart in one weighing" {
-  earlier = Catch { letter: 'A', weighings: 0, is_certain: false, apologies: 0 }
-  tab = begin_morning_one()
-  save(tab, Round { seed: 2, catches: List.filled(5, earlier) })
+  tab = open_round(arriving_at(:dawud, seed: 2))
   weigh(tab, "here", "eat")
   expect drawn_tilt(tab) == "level" and standing(tab) == "EHR"
   expect tab.texts(css(".advice")) == [no_way_for_three]
 }
 
 test "Salim asks for a last weighing that he can make, and his button loads it" {
-  tab = walk_past(5)
+  tab = open_round(arriving_at(:dawud))
   weigh(tab, "sit", "eat")
   expect tab.texts(css(".advice"))
     == ["“2 letters could still be false. The last weighing must send each a different way.”"]
@@ -110,7 +104,7 @@ test "Salim asks for a last weighing that he can make, and his button loads it" 
 
 test "Salim finds a last weighing that takes six words, and calls the way to it sure" {
   set_time_limit(120s)
-  tab = open_round(Round { ..arriving_at(:farrukh), seed: 2 })
+  tab = open_round(arriving_at(:farrukh, seed: 2))
   weigh(tab, "home", "true")
   weigh(tab, "i true", "these")
   weigh(tab, "a home true", "stranger")
@@ -159,7 +153,7 @@ test "following Salim proves all seven letters" {
 }
 
 test "Salim answers in his hardest spot, which is after a wasted weighing at Farrukh's" {
-  tab = walk_past(4)
+  tab = open_round(arriving_at(:farrukh))
   weigh(tab, "stranger", "a")
   tab.click("Let Salim load the pans")
   expect not tab.is_disabled("Weigh")

@@ -1,9 +1,8 @@
 import test_tabs { BrowserTab, css, open_tab, wait }
 import ./helpers/pages {
-  begin_morning_one, leave_round, load_pans, name, open_round, read, remarks, spelled, stand_at,
-  weigh,
+  begin_morning_one, leave_round, load_pans, name, open_round, read, remarks, spelled, weigh,
 }
-import ./helpers/rounds { arriving_at, played }
+import ./helpers/rounds { arriving_at, played, without_casebook }
 import ./round { Round, Visit, answer_at }
 
 with test_tabs
@@ -44,7 +43,7 @@ fn expect_dawud_proved(tab: BrowserTab) {
 
 test "a try shows its paid weighings and not its repeats, and a catch adds the story" {
   set_time_limit(120s)
-  tab = stand_at(:dawud)
+  tab = open_round(arriving_at(:dawud))
   weigh(tab, "sit", "eat")
   load_pans(tab, "eat", "sit")
   weigh(tab, "eat", "rest")
@@ -55,7 +54,7 @@ test "a try shows its paid weighings and not its repeats, and a catch adds the s
 
 test "mistakes are kept in order, each with its reason, and outlast a reload" {
   set_time_limit(120s)
-  tab = stand_at(:dawud)
+  tab = open_round(arriving_at(:dawud))
   weigh(tab, "here", "eat")
   weigh(tab, "here", "rest")
   for letter in ["A", "I"] {
@@ -94,7 +93,7 @@ test "mistakes are kept in order, each with its reason, and outlast a reload" {
 
 test "a proved try can have a doubtful weighing, which is said only while Salim is on" {
   set_time_limit(120s)
-  tab = stand_at(:zaynab)
+  tab = open_round(arriving_at(:zaynab))
   on_arriving = load_from_button(tab)
   tab.click("Salim, your apprentice, helps")
   load_pans(tab, "", "she")
@@ -117,7 +116,7 @@ test "a proved try can have a doubtful weighing, which is said only while Salim 
 
 test "a mistake names the weighing that cleared its letter, and Salim shows what was left to try" {
   set_time_limit(120s)
-  tab = stand_at(:dawud)
+  tab = open_round(arriving_at(:dawud))
   weigh(tab, "sit", "eat")
   offered = load_from_button(tab)
   expect spelled(tab, ".forecast dd").sorted() == ["I", "S", "none"]
@@ -129,7 +128,7 @@ test "a mistake names the weighing that cleared its letter, and Salim shows what
 
 test "the last baker's letter isn't called heavy until she's caught" {
   set_time_limit(120s)
-  tab = stand_at(:umm_khalil)
+  tab = open_round(arriving_at(:umm_khalil))
   weigh(tab, "no", "one")
   weigh(tab, "goes", "here")
   is_caught = each(false, true)
@@ -232,7 +231,7 @@ test "an older save has its stories and letters, and keeps the try that it was s
 
 test "an older save's mistakes at the present stall are said not to have been kept" {
   set_time_limit(120s)
-  tab = open_round(Round { ..arriving_at(:dawud), visit: Visit { apologies: 2 } })
+  tab = open_round(without_casebook(Round { ..arriving_at(:dawud), visit: Visit { apologies: 2 } }))
   tab.click("Casebook")
   expect read(tab, ".unkept")
     == ["Tries 1 and 2 came before the casebook, so their weighings weren’t kept."]

@@ -1,9 +1,7 @@
 import test_tabs { BrowserTab, css, open_tab }
 import ./bakers { Baker }
-import ./helpers/pages {
-  begin_morning_one, name, open_round, read, remarks, save, spelled, stand_at, weigh,
-}
-import ./helpers/rounds { arriving_at, played }
+import ./helpers/pages { begin_morning_one, name, open_round, read, remarks, save, spelled, weigh }
+import ./helpers/rounds { arriving_at, morning_hiding, played }
 import ./round { Round, answer_at }
 
 with test_tabs
@@ -21,7 +19,7 @@ fn expect_marks(tab: BrowserTab, strips: Str, letters: Str) {
 
 test "each pan's weight follows its strips, and the false letter is marked" {
   set_time_limit(120s)
-  tab = stand_at(:dawud)
+  tab = open_round(arriving_at(:dawud))
   weigh(tab, "sit", "eat")
   weigh(tab, "eat", "rest")
   name(tab, "I")
@@ -92,9 +90,8 @@ test "the false letter counts, and is marked, each time that it's on a pan" {
 
 test "a pan with nothing but a hollow letter weighs 0" {
   set_time_limit(120s)
-  var seed = 1
-  while answer_at(seed, :zaynab) != 'I' { seed += 1 }
-  tab = open_round(played(Round { ..arriving_at(:zaynab), seed }, "...L..R....", 'A'))
+  seed = morning_hiding(:zaynab, "I")
+  tab = open_round(played(arriving_at(:zaynab, seed: seed), "...L..R....", 'A'))
   tab.click("Look back")
   expect weights(tab) == [0, 5]
   expect_marks(tab, "I", "I")

@@ -75,7 +75,7 @@ test "Salim judges by the plain rule, and what he calls sure or shows needs no l
 ) {
   set_time_limit(120s)
   baker = each(Baker.dawud, Baker.umm_khalil)
-  var round = Round { ..arriving_at(baker), seed, visit: Visit { apologies } }
+  var round = Round { ..arriving_at(baker, seed: seed), visit: Visit { apologies } }
   var stages = List<Inquiry>()
   for load in loads {
     before = round.scene().inquiry else panic("a stall has an inquiry")

@@ -1,5 +1,5 @@
 import ./balance { Load, Place, compare, empty_load, from_marks, positions_on }
-import ./helpers/rounds { arriving_at, as_letters, last_try, played }
+import ./helpers/rounds { arriving_at, as_letters, last_try, played, without_casebook }
 import ./inquiry { letters_of }
 import ./round { Catch, Round, Visit, answer_at }
 
@@ -29,7 +29,8 @@ test reason_at_dawuds {
 }
 
 test "an older save's tries are counted, and the one that it was saved in is kept" {
-  var round = Round { ..arriving_at(:dawud), visit: Visit { apologies: 2, named: 'R' } }
+  var round =
+    without_casebook(Round { ..arriving_at(:dawud), visit: Visit { apologies: 2, named: 'R' } })
   for _ in 0..2 {
     expect Baker.all.map(baker => round.part(baker).unkept) == [1, 1, 1, 1, 1, 2, 0]
     expect round.part(:dawud).tries.map(past => (past.number, past.verdict)) == [(3, :lucky)]
@@ -39,7 +40,7 @@ test "an older save's tries are counted, and the one that it was saved in is kep
 
 test "a repeat that an older page charged for is among a finished try's weighings" {
   visit = Visit { loads: [from_marks(".LR."), from_marks(".RL.")], named: 'I' }
-  past = last_try(Round { ..arriving_at(:dawud), visit }, :dawud)
+  past = last_try(without_casebook(Round { ..arriving_at(:dawud), visit }), :dawud)
   expect past.weighings.map(weighing => weighing.tilt) == [:right, :left]
 }
 
@@ -85,7 +86,7 @@ test "any weight is its pan's, fits the tilt, and is held back only for the secr
   var load = places[..words.size].map(place => place)
   (load[0], load[1]) = (:left, :right)
   answer = answer_at(seed, baker, apologies: apologies)
-  var round = Round { ..arriving_at(baker), seed, visit: Visit { apologies } }
+  var round = Round { ..arriving_at(baker, seed: seed), visit: Visit { apologies } }
   round.weigh(load)
   round.name(if is_caught { answer } else { 'Z' })
 

@@ -2,7 +2,7 @@ import random
 import test_tabs { BrowserTab, css, open_tab }
 import ./bakers { Baker }
 import ./balance { Place }
-import ./helpers/pages { begin_morning_one, save, weigh }
+import ./helpers/pages { begin_morning_one, open_round, weigh }
 import ./helpers/rounds { arriving_at }
 import ./round { Round, Visit }
 
@@ -43,11 +43,10 @@ test "a screen reader is told of each letter just what the eye is, and no more" 
   var rng = random.new(seed * 7 + Int(baker))
   by_hand = letters_in(words).filter(_ => rng.below(3) == 0)
   visit = Visit { apologies: rng.below(3), crossed_out: by_hand }
-  var round = Round { ..arriving_at(baker), seed, visit }
+  var round = Round { ..arriving_at(baker, seed: seed), visit }
   for _ in 1..seed { round.weigh(words.map(_ => Place.all[rng.below(3)])) }
   by_salim = round.scene().inquiry?.cleared() else panic("a stall has an inquiry")
-  tab = open_tab("/")
-  save(tab, round)
+  tab = open_round(round)
   for crossed_out in [by_salim, by_hand] {
     tab.click("Name the false letter")
     letters = letters_in(words)

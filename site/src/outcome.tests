@@ -1,5 +1,6 @@
 import test_tabs { BoundingBox, css, wait }
-import ./helpers/pages { begin_morning_one, drawn_tilt, name, save, walk_past, weigh }
+import ./helpers/pages { begin_morning_one, drawn_tilt, name, open_round, weigh }
+import ./helpers/rounds { arriving_at, morning_hiding }
 import ./round { Catch, Round, answer_at }
 
 with test_tabs
@@ -30,11 +31,7 @@ test "a wrong letter lights nothing, survives a reload, and changes the answer" 
 }
 
 test "the letter that a mistake has shown isn't suspected on the next try" {
-  var seed = 1
-  while answer_at(seed, :dawud) != 'I' or answer_at(seed, :dawud, apologies: 1) != 'S' { seed += 1 }
-  earlier = Catch { letter: 'A', weighings: 0, is_certain: false, apologies: 0 }
-  tab = begin_morning_one()
-  save(tab, Round { seed, catches: List.filled(5, earlier) })
+  tab = open_round(arriving_at(:dawud, seed: morning_hiding(:dawud, "IS")))
   name(tab, "A")
   expect tab.has_text(css(".tale"), "The false letter was I.")
   expect tab.has_text(css(".tale"), "a different letter will be false")
@@ -58,7 +55,7 @@ test "a choice that's abandoned names nothing, and is forgotten" {
 }
 
 test "the last baker's letter is heavy, and the last screen adds up the round" {
-  tab = walk_past(5)
+  tab = open_round(arriving_at(:dawud))
   weigh(tab, "sit", "eat")
   weigh(tab, "here", "rest")
   name(tab, "I")
@@ -82,7 +79,7 @@ test "the last baker's letter is heavy, and the last screen adds up the round" {
 }
 
 test "an apology is still counted at the end" {
-  tab = walk_past(6)
+  tab = open_round(arriving_at(:umm_khalil))
   name(tab, "O")
   tab.click("Hear the plea again")
   name(tab, "{Char(answer_at(1, :umm_khalil, apologies: 1))}")
@@ -91,7 +88,7 @@ test "an apology is still counted at the end" {
 }
 
 test "the weighings before an apology are still counted at the end" {
-  tab = walk_past(6)
+  tab = open_round(arriving_at(:umm_khalil))
   weigh(tab, "no", "go")
   weigh(tab, "one", "home")
   name(tab, "O")
@@ -105,7 +102,6 @@ test "the weighings before an apology are still counted at the end" {
 }
 
 test "the totals add up every stall's weighings and apologies" {
-  tab = begin_morning_one()
   catches = [
     (5, true, 2), (0, false, 0), (3, true, 3), (1, false, 0), (4, true, 1), (2, true, 0),
     (3, false, 0),
@@ -116,7 +112,7 @@ test "the totals add up every stall's weighings and apologies" {
     apologies,
   })
 
-  save(tab, Round { seed: 1, catches })
+  tab = open_round(Round { seed: 1, catches })
   expect tab.is_visible("4 of 7 proved by the balance, with 18 weighings and 6 apologies.")
 }
 

@@ -1,9 +1,12 @@
 // Loads the pans with words that have been weighed against each other already.
 import test_tabs { BrowserTab, css }
+import ./balance { Load }
 import ./helpers/pages {
-  begin_morning_one, drawn_tilt, load_pans, name, save, spelled, walk_past, weigh,
+  begin_morning_one, drawn_tilt, load_pans, name, open_round, spelled, weigh,
 }
-import ./round { Catch, Round, Visit, answer_at }
+import ./helpers/rounds { arriving_at, without_casebook }
+import ./round { Round, Visit, answer_at }
+import ./words { Letter }
 
 with test_tabs
 
@@ -21,7 +24,7 @@ fn totals_after_dawud(tab: BrowserTab) -> Text {
 }
 
 test "swapping the pans swaps the tilt, and costs nothing" {
-  tab = walk_past(5)
+  tab = open_round(arriving_at(:dawud))
   weigh(tab, "sit", "eat")
   expect drawn_tilt(tab) == "right"
   load_pans(tab, "eat", "sit")
@@ -39,7 +42,7 @@ test "swapping the pans swaps the tilt, and costs nothing" {
 }
 
 test "with no weighings left, a repeat still shows its tilt, and a new load doesn't" {
-  tab = walk_past(5)
+  tab = open_round(arriving_at(:dawud))
   weigh(tab, "sit", "eat")
   weigh(tab, "eat", "rest")
   tab.reload()
@@ -74,7 +77,7 @@ test "either strip of a twice-said word makes a repeat, but both together are ne
 }
 
 test "what was weighed before an apology is new after it" {
-  tab = walk_past(5)
+  tab = open_round(arriving_at(:dawud))
   weigh(tab, "sit", "eat")
   name(tab, "S")
   tab.click("Hear the plea again")
@@ -84,21 +87,15 @@ test "what was weighed before an apology is new after it" {
   expect drawn_tilt(tab) == "level" and tab.is_visible("1 weighing left")
 }
 
-// An older page saved this at Dawud's, having charged for "sit" against "eat" both ways round.
-const paid_twice = Visit {
-  loads: [[:counter, :left, :right, :counter], [:counter, :right, :left, :counter]],
-}
-
-fn reopen_at_dawud(visit: Visit) -> BrowserTab {
-  earlier = Catch { letter: 'A', weighings: 0, is_certain: false, apologies: 0 }
-  tab = begin_morning_one()
-  save(tab, Round { seed: 1, catches: List.filled(5, earlier), visit })
-  tab.reload()
-  tab
+// An older page saved this, having charged for "sit" against "eat" both ways round.
+fn paid_twice(named: Letter? = none) -> Round {
+  loads: List<Load> = [[:counter, :left, :right, :counter], [:counter, :right, :left, :counter]]
+  without_casebook(Round { ..arriving_at(:dawud), visit: Visit { loads, named } })
 }
 
 test "a saved try that paid for a repeat gets that weighing back, to spend or to keep" {
-  tab = reopen_at_dawud(paid_twice)
+  tab = open_round(paid_twice())
+  tab.reload()
   expect tab.is_visible("1 weighing left")
     and spelled(tab, ".ledger li") == ["SITweighedlessthanEAT"]
   spends_it = each(true, false)
@@ -110,13 +107,15 @@ test "a saved try that paid for a repeat gets that weighing back, to spend or to
 }
 
 test "a saved try that ended in a catch keeps its count" {
-  tab = reopen_at_dawud(Visit { ..paid_twice, named: 'I' })
+  tab = open_round(paid_twice(named: 'I'))
+  tab.reload()
   expect totals_after_dawud(tab)
     == "0 of 7 proved by the balance, with 2 weighings and 0 apologies."
 }
 
 test "a saved try that ended in a mistake keeps its count" {
-  tab = reopen_at_dawud(Visit { ..paid_twice, named: 'S' })
+  tab = open_round(paid_twice(named: 'S'))
+  tab.reload()
   tab.click("Hear the plea again")
   name(tab, "{Char(answer_at(1, :dawud, apologies: 1))}")
   expect totals_after_dawud(tab) == "0 of 7 proved by the balance, with 2 weighings and 1 apology."

@@ -1,19 +1,17 @@
 // Plays two mornings side by side, with different false letters, and compares the pages.
 import test_tabs { BrowserTab, css, open_tab }
-import ./helpers/pages { drawn_tilt, load_pans, save }
+import ./helpers/pages { drawn_tilt, load_pans, open_round }
+import ./helpers/rounds { arriving_at, morning_hiding }
 import ./round { Round, answer_at }
 
 with test_tabs
 
-// Opens a stall, in a browser of its own, on the first morning whose false letter there is this
-// one.
-fn stall_hiding(baker: Baker, letter: Letter) -> BrowserTab {
-  var seed = 1
-  while answer_at(seed, baker) != letter { seed += 1 }
-  earlier = Catch { letter: 'A', weighings: 0, is_certain: false, apologies: 0 }
-  tab = open_tab("/", browser: "morning {seed}")
-  save(tab, Round { seed, catches: List.filled(Int(baker), earlier) })
-  tab
+// Opens two mornings at one stall, each in a browser of its own. They're given the same earlier
+// catches, so that only this stall's false letter differs.
+fn side_by_side(baker: Baker, one: Str, other: Str) -> (BrowserTab, BrowserTab) {
+  rounds =
+    [one, other].map(letter => Round { ..arriving_at(baker), seed: morning_hiding(baker, letter) })
+  (open_round(rounds[0]), open_round(rounds[1], browser: "other"))
 }
 
 fn shown(tab: BrowserTab) -> Text {
@@ -36,7 +34,7 @@ fn values_of(tab: BrowserTab, attribute: Str, path: Str = ".market") -> List<Tex
 
 test "two false letters give the same page until a tilt that's paid for tells them apart" {
   set_time_limit(300s)
-  (one, other) = (stall_hiding(:umm_khalil, 'M'), stall_hiding(:umm_khalil, 'T'))
+  (one, other) = side_by_side(:umm_khalil, "M", "T")
   if each(false, true) {
     for tab in [one, other] { tab.click("Salim, your apprentice, helps") }
   }
@@ -65,7 +63,7 @@ test "two false letters give the same page until a tilt that's paid for tells th
 }
 
 test "Salim's hint is the same whichever letter is false" {
-  (one, other) = (stall_hiding(:dawud, 'A'), stall_hiding(:dawud, 'S'))
+  (one, other) = side_by_side(:dawud, "A", "S")
   for tab in [one, other] { tab.click("Let Salim load the pans") }
   expect one.is_enabled("Weigh")
   expect shown(one) == shown(other)

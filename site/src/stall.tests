@@ -1,5 +1,7 @@
 import test_tabs { css }
-import ./helpers/pages { begin_morning_one, name, spelled, walk_past, weigh }
+import ./bakers { Baker }
+import ./helpers/pages { begin_morning_one, name, open_round, spelled, weigh }
+import ./helpers/rounds { arriving_at }
 
 with test_tabs
 
@@ -14,7 +16,7 @@ test "the ledger records each weighing the right way round" {
 }
 
 test "a letter that's crossed out clouds over in every strip, until it's restored" {
-  tab = walk_past(5)
+  tab = open_round(arriving_at(:dawud))
   tab.click("Salim, your apprentice, helps")
   expect tab.texts(css(".chalk b")).join("") == "AEHIRST"
   tab.click("Cross out T")
@@ -25,7 +27,7 @@ test "a letter that's crossed out clouds over in every strip, until it's restore
 }
 
 test "the last letter on the slate is offered for naming" {
-  tab = walk_past(5)
+  tab = open_round(arriving_at(:dawud))
   tab.click("Salim, your apprentice, helps")
   for letter in "AEHIST".chars { tab.click("Cross out {letter}") }
   tab.click("Name the false letter")
@@ -33,7 +35,7 @@ test "the last letter on the slate is offered for naming" {
 }
 
 test "the slate says when a letter may be heavy" {
-  expect walk_past(each(4, 6)).is_visible(
+  expect open_round(arriving_at(each(Baker.farrukh, Baker.umm_khalil))).is_visible(
     "One of these letters is hollow and weighs nothing, or else is heavy and weighs double."
   )
 }

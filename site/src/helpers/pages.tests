@@ -1,11 +1,9 @@
 // What the page tests share: ways to open the page, to play on it, and to read it back.
 import json
 import test_tabs { BrowserTab, css, open_tab, wait }
-import ../bakers { Baker }
 import ../round { Round }
-import ./rounds { arriving_at }
 
-// On morning no. 1, the false letters are C, E, E, H, R, I and N.
+// Begins at the first screen, as a player does.
 pub fn begin_morning_one() -> BrowserTab {
   tab = open_tab("/")
   tab.type("Morning no.", "1")
@@ -16,9 +14,17 @@ pub fn begin_morning_one() -> BrowserTab {
   tab
 }
 
-// Each letter has a box of its own, which a tab reads with spaces between.
-pub fn spelled(tab: BrowserTab, selector: Str) -> List<Text> {
-  tab.texts(css(selector)).map(text => text.replace(" ", ""))
+// Saves a round as another tab would. A tab that's asleep doesn't hear of it.
+pub fn save(tab: BrowserTab, round: Round, is_heard: Bool = true) {
+  text = `{"has_sound":false,"round":` + json.encode(round) + "}"
+  tab.store(:local, "bakers-words", text, is_heard: is_heard)
+}
+
+// A test reaches any later stall by this, as in `open_round(arriving_at(:dawud))`.
+pub fn open_round(round: Round, browser: Str = "tab") -> BrowserTab {
+  tab = open_tab("/", browser: browser)
+  save(tab, round)
+  tab
 }
 
 // The strip on the counter, for a word that was said once.
@@ -36,49 +42,29 @@ pub fn weigh(tab: BrowserTab, left: Str, right: Str) {
   tab.click("Weigh")
 }
 
-pub fn drawn_tilt(tab: BrowserTab) -> Text? { tab.attribute(css(".scales"), "data-tilt") }
-
 pub fn name(tab: BrowserTab, letter: Str) {
   tab.click(css("button", text: "Name the false letter"))
   tab.click(css("dialog .letters button", text: letter))
   tab.click("Name {letter}")
 }
 
-// Begins morning no. 1, and guesses right at this many stalls.
-pub fn walk_past(stalls: Int) -> BrowserTab {
-  tab = begin_morning_one()
-  for letter in "CEEHRIN"[..stalls].chars {
-    name(tab, "{letter}")
-    tab.click(css(".tale .primary"))
-  }
-
-  tab
+pub fn leave_round(tab: BrowserTab) {
+  tab.click("Start over")
+  tab.click("Leave it")
 }
 
-// Saves a round as another tab would. A tab that's asleep doesn't hear of it.
-pub fn save(tab: BrowserTab, round: Round, is_heard: Bool = true) {
-  text = `{"has_sound":false,"round":` + json.encode(round) + "}"
-  tab.store(:local, "bakers-words", text, is_heard: is_heard)
+// Each letter has a box of its own, which a tab reads with spaces between.
+pub fn spelled(tab: BrowserTab, selector: Str) -> List<Text> {
+  tab.texts(css(selector)).map(text => text.replace(" ", ""))
 }
 
-// The casebook's list of tries moves a test to Chromium, where walking there would be slow.
-pub fn open_round(round: Round) -> BrowserTab {
-  tab = open_tab("/")
-  save(tab, round)
-  tab
-}
+pub fn drawn_tilt(tab: BrowserTab) -> Text? { tab.attribute(css(".scales"), "data-tilt") }
 
-pub fn stand_at(baker: Baker) -> BrowserTab { open_round(arriving_at(baker)) }
-
+// The text of each match in the open casebook.
 pub fn read(tab: BrowserTab, selector: Str) -> List<Text> { tab.texts(css(".casebook {selector}")) }
 
 // Salim's remarks follow a moment after their try.
 pub fn remarks(tab: BrowserTab) -> List<Text> {
   wait(1s)
   read(tab, ".remark > p").map(text => text.replace("Salim: “", "").replace("”", ""))
-}
-
-pub fn leave_round(tab: BrowserTab) {
-  tab.click("Start over")
-  tab.click("Leave it")
 }

@@ -3,23 +3,41 @@ import ../bakers { Baker }
 import ../balance { Load, Tilt, from_marks }
 import ../history { PastTry }
 import ../inquiry { Inquiry, is_settled }
-import ../round { Catch, Round }
+import ../round { Round, answer_at }
 import ../strategy { sure_load }
 import ../words { Flaw, Letter }
 
 pub fn as_letters(text: Str) -> List<Letter> { text.bytes.filter_map(byte => Letter.of(byte)) }
 
-// Morning no. 1 at this baker's stall, as a page with no casebook saved it.
-pub fn arriving_at(baker: Baker) -> Round {
-  catches = "CEEHRIN"[..Int(baker)].bytes.map(letter => Catch {
-    letter,
-    weighings: 0,
-    is_certain: false,
-    apologies: 0,
-  })
+// The first morning on which these are the false letters of this baker's first tries.
+pub fn morning_hiding(baker: Baker, letters: Str) -> Int {
+  var seed = 1
+  while List.filled_by(letters.size, at => answer_at(seed, baker, apologies: at))
+      != as_letters(letters) {
+    seed += 1
+  }
 
-  Round { seed: 1, catches }
+  seed
 }
+
+fn guess_past(stalls: Int, seed: Int) -> Round {
+  var round = Round { seed }
+  for baker in Baker.all[..stalls] {
+    round.name(answer_at(seed, baker))
+    round.move_on()
+  }
+
+  round
+}
+
+// The round of an inspector who has guessed right at each earlier stall, and weighed nothing. On
+// morning no. 1, the false letters are C, E, E, H, R, I and N.
+pub fn arriving_at(baker: Baker, seed: Int = 1) -> Round { guess_past(Int(baker), seed) }
+
+pub fn finished_round() -> Round { guess_past(Baker.all.size, 1) }
+
+// The round as a page with no casebook would have saved it.
+pub fn without_casebook(round: Round) -> Round { Round { ..round, tries: [] } }
 
 // Weighs the loads that have these marks, and names a letter.
 pub fn played(take round: Round, loads: Str, named: Letter) -> Round {

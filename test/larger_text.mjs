@@ -3,7 +3,9 @@
 import { withTab } from "./support/chromium.mjs"
 
 const places = { L: "left", R: "right", ".": "counter" }
-const loadOf = marks => [...marks].map(mark => places[mark])
+
+// A load is written with L, R or a dot for each word of the plea.
+const loadOf = text => [...text].map(code => places[code])
 
 // Morning no. 1 at a stall, counting from 0, after these weighings and perhaps the naming of a letter.
 function roundAt(stall, loads = [], named) {
@@ -17,6 +19,10 @@ function roundAt(stall, loads = [], named) {
 const complaintAgainstWeights = ".....R......L.........."
 const allAgainstShine = "LLLLLLLLLLLLLLLLLLLLLLR"
 const fatherAgainstNever = ".L.......R............."
+const sitAgainstEat = ".LR."
+const eatAgainstRest = "..LR"
+const noAgainstOne = "LR....."
+const goesAgainstHere = "..L.R.."
 
 // For each stall: how many words and weighings it has, and its false letter.
 const stalls = [[23, 5, "C"], [17, 4, "E"], [11, 3, "E"], [14, 3, "H"], [11, 4, "R"], [4, 2, "I"], [7, 3, "N"]]
@@ -28,9 +34,9 @@ const below = limit => (seed = seed * 48271 % 2147483647) % limit
 function drawLoads(words, count) {
   return Array.from({ length: count }, (_, at) => {
     const choices = "LR" + ".".repeat(Math.round((count - 1 - at) * words / 8))
-    const marks = Array.from({ length: words - 2 }, () => choices[below(choices.length)])
-    for (const pan of "LR") marks.splice(below(marks.length + 1), 0, pan)
-    return marks.join("")
+    const codes = Array.from({ length: words - 2 }, () => choices[below(choices.length)])
+    for (const pan of "LR") codes.splice(below(codes.length + 1), 0, pan)
+    return codes.join("")
   })
 }
 
@@ -55,7 +61,7 @@ const screens = [
   { name: "the empty casebook", round: roundAt(0), presses: ["Casebook"], shows: ["Nothing is written"] },
   {
     name: "the casebook, after a proof",
-    round: roundAt(5, [".LR.", "..LR"], "I"),
+    round: roundAt(5, [sitAgainstEat, eatAgainstRest], "I"),
     presses: ["Look back"],
     shows: ["Proved by the balance"],
   },
@@ -64,7 +70,7 @@ const screens = [
   { name: "an apology", round: roundAt(6, [], "T"), shows: ["The T is true."] },
   {
     name: "the casebook, with a weight held back",
-    round: roundAt(6, ["LR.....", "..L.R.."], "T"),
+    round: roundAt(6, [noAgainstOne, goesAgainstHere], "T"),
     presses: ["Look back"],
     shows: ["will show its weight"],
   },

@@ -1,9 +1,7 @@
 import json
 import test_tabs { BrowserTab, css, open_tab, wait }
 import ./bakers { Baker }
-import ./helpers/pages {
-  begin_morning_one, leave_round, load_pans, name, open_round, save, spelled, weigh,
-}
+import ./helpers/pages { begin_morning_one, leave_round, load_pans, name, open_round, save, spelled, weigh }
 import ./helpers/rounds { arriving_at, finished_round }
 import ./round { Round, Visit }
 

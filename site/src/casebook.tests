@@ -240,9 +240,9 @@ test "an older save's mistakes at the present stall are said not to have been ke
 
 test "on the last screen a lucky catch is called so, and each baker opens their own part" {
   set_time_limit(120s)
-  var round = played(arriving_at(:dawud), "", 'I')
+  var round = played(arriving_at(:dawud), [], 'I')
   round.move_on()
-  tab = open_round(played(round, "", 'N'))
+  tab = open_round(played(round, [], 'N'))
   tab.click("Close the ledger")
   expect tab.texts(css(".bakers li"))[5] == "I Dawud lucky"
   for baker in [Baker.dawud, Baker.yusuf] {
@@ -265,7 +265,13 @@ fn after_mistakes(count: Int) -> Round {
   for apologies in 0..count {
     round.move_on()
     wrong = if answer_at(1, :dawud, apologies: apologies) == 'A' { u8('E') } else { u8('A') }
-    round = played(round, if apologies == count - 1 { "" } else { "L.R. L..R" }, wrong)
+    loads: List<Str> = if apologies == count - 1 {
+      []
+    } else {
+      ["here against eat", "here against rest"]
+    }
+
+    round = played(round, loads, wrong)
   }
 
   round
@@ -312,7 +318,9 @@ test "the rules mention the casebook" {
 
 test "on a phone, the top bar and the casebook fit, even with a heap of long words" {
   set_time_limit(120s)
-  tab = open_round(played(Round { seed: 99_999 }, "LLLLLLLLLLLLRRRRRRRRRRR", 'F'))
+  all_the_words = "my father left me these weights and I have never had a against "
+    + "complaint I polish them every night come see how they shine"
+  tab = open_round(played(Round { seed: 99_999 }, [all_the_words], 'F'))
   tab.resize(each(320, 360), 640)
   expect not tab.overflows_horizontally(css(".top-bar"))
   tab.click("Casebook")

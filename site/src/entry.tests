@@ -33,7 +33,7 @@ test "each pan's weight follows its strips, and the false letter is marked" {
 
 test "Salim's load has no weights or marks, and the paid ones stay when he's off" {
   set_time_limit(120s)
-  tab = open_round(played(arriving_at(:zaynab), ".L.....R... ....L.....R", 'E'))
+  tab = open_round(played(arriving_at(:zaynab), ["is against she", "mind against well"], 'E'))
   tab.click("Look back")
   expect remarks(tab)[0].contains("A, D, G, I, L, M, N, O, R, S, T and W")
   expect spelled(tab, ".instead .glass").has("MOTHER")
@@ -46,7 +46,7 @@ test "Salim's load has no weights or marks, and the paid ones stay when he's off
 
 test "each try is weighed by its own false letter, and reads the same after a reload" {
   set_time_limit(120s)
-  tab = open_round(played(arriving_at(:dawud), "L.R. L..R", 'A'))
+  tab = open_round(played(arriving_at(:dawud), ["here against eat", "here against rest"], 'A'))
   tab.click("Look back")
   expect weights(tab) == [4, 3, 4, 4]
   expect_marks(tab, "", "")
@@ -77,12 +77,14 @@ test "each try is weighed by its own false letter, and reads the same after a re
 
 test "the false letter counts, and is marked, each time that it's on a pan" {
   set_time_limit(120s)
-  (baker, loads, named, expected, strips, letters) = each(
-    (Baker.maryam, "LR.L.............", u8('E'), "4 4", "THE THE RIVER", "EEE"),
-    (Baker.umm_khalil, "L....R. LL.R...", u8('N'), "3 2 7 5", "NO NO ONE", "NNN"),
+  at_maryams = played(arriving_at(:maryam), ["the the against river"], 'E')
+  at_umm_khalils = played(arriving_at(:umm_khalil), ["no against go", "no one against short"], 'N')
+  (round, expected, strips, letters) = each(
+    (at_maryams, "4 4", "THE THE RIVER", "EEE"),
+    (at_umm_khalils, "3 2 7 5", "NO NO ONE", "NNN"),
   )
 
-  tab = open_round(played(arriving_at(baker), loads, named))
+  tab = open_round(round)
   tab.click("Look back")
   expect weights(tab).map(weight => "{weight}").join(" ") == expected
   expect_marks(tab, strips, letters)
@@ -91,7 +93,7 @@ test "the false letter counts, and is marked, each time that it's on a pan" {
 test "a pan with nothing but a hollow letter weighs 0" {
   set_time_limit(120s)
   seed = morning_hiding(:zaynab, "I")
-  tab = open_round(played(arriving_at(:zaynab, seed: seed), "...L..R....", 'A'))
+  tab = open_round(played(arriving_at(:zaynab, seed: seed), ["I against stall"], 'A'))
   tab.click("Look back")
   expect weights(tab) == [0, 5]
   expect_marks(tab, "I", "I")
@@ -112,7 +114,8 @@ test "nothing has a weight or a mark until a letter is named" {
   if weighs_the_c { expect_marks(tab, "COME", "C") } else { expect_marks(tab, "", "") }
 }
 
-// The page wrote this before it showed weights.
+// The page wrote this before it showed weights. Its last try weighed "stranger" against "these
+// are", and then "here" against "home".
 const older_save = `{"round":{"seed":1,"catches":[`
   + `{"letter":67,"weighings":0,"is_certain":false,"apologies":0},`
   + `{"letter":69,"weighings":0,"is_certain":false,"apologies":0},`
@@ -137,15 +140,14 @@ test "a try that was already saved has its weights" {
   expect_marks(tab, "STRANGER ARE HERE", "RRRR")
 }
 
-// The loads are "here" against "home" at Farrukh's, and "one" against "go" at Umm Khalil's.
 test "a pan that would tell which way the letter is false is bare until the catch" {
   set_time_limit(120s)
-  (baker, loads, strip, letter, left, right) = each(
-    (Baker.farrukh, "....L.R....", "HERE", "R", 3, 4),
-    (Baker.umm_khalil, ".L...R.", "ONE", "N", 4, 2),
+  (baker, load, strip, letter, left, right) = each(
+    (Baker.farrukh, "here against home", "HERE", "R", 3, 4),
+    (Baker.umm_khalil, "one against go", "ONE", "N", 4, 2),
   )
 
-  var round = played(arriving_at(baker), loads, 'T')
+  var round = played(arriving_at(baker), [load], 'T')
   tab = open_round(round)
   tab.click("Look back")
   expect read(tab, ".weight") == ["The right pan weighed {right}"]
@@ -155,7 +157,7 @@ test "a pan that would tell which way the letter is false is bare until the catc
 
   // The casebook is still open when another tab catches the baker.
   round.move_on()
-  save(tab, played(round, "", answer_at(1, baker, apologies: 1)))
+  save(tab, played(round, [], answer_at(1, baker, apologies: 1)))
   expect weights(tab) == [left, right] and read(tab, ".entry > small").is_empty()
   expect_marks(tab, strip, letter)
 }

@@ -13,7 +13,7 @@ fn offer(instead: Load?) -> Str {
 }
 
 // What Salim decides about a first try of morning no. 1, in brief.
-fn judgments(baker: Baker, loads: Str) -> Text {
+fn judgments(baker: Baker, loads: [Str]) -> Text {
   past = last_try(played(arriving_at(baker), loads, 'E'), baker)
   var said = List.filled_by(past.weighings.size, at => match judge(past, at) {
     :sure => "sure"
@@ -28,12 +28,12 @@ fn judgments(baker: Baker, loads: Str) -> Text {
 }
 
 test judgments {
-  :dawud, ".LR. ..LR"                => "sure; sure"
-  :dawud, "L.R. L..R"                => "left AIST, too many, a load; level AI, too many, no load"
-  :dawud, ""                         => "2 unspent, a load"
-  :dawud, ".LR."                     => "sure; 1 unspent, a load"
-  :zaynab, ".L.....R... ....L.....R" => "right ADGILMNORSTW, too many, a load; sure"
-  :umm_khalil, "LR..... ..L.R.."     =>
+  :dawud, ["sit against eat", "eat against rest"]   => "sure; sure"
+  :dawud, ["here against eat", "here against rest"] => "left AIST, too many, a load; level AI, too many, no load"
+  :dawud, []                                        => "2 unspent, a load"
+  :dawud, ["sit against eat"]                       => "sure; 1 unspent, a load"
+  :zaynab, ["is against she", "mind against well"]  => "right ADGILMNORSTW, too many, a load; sure"
+  :umm_khalil, ["no against one", "goes against here"] =>
     "right EGHMNORST, no way, a load; level MNT, no way, no load; 1 unspent, no load"
 }
 

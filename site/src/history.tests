@@ -1,31 +1,34 @@
-import ./balance { Load, Place, compare, empty_load, from_marks, positions_on }
-import ./helpers/rounds { arriving_at, as_letters, last_try, played, without_casebook }
+import ./balance { Load, Place, compare, empty_load, positions_on }
+import ./helpers/rounds { arriving_at, as_letters, last_try, load_at, played, without_casebook }
 import ./inquiry { letters_of }
 import ./round { Catch, Round, Visit, answer_at }
 
-// Dawud's words are "here", "sit", "eat" and "rest". His false letters are I, H and R.
+// Dawud's false letters are I, H and R.
 test "a try has its paid weighings, and the letters that each left" {
-  past = last_try(played(arriving_at(:dawud), ".LR. .RL. ..LR", 'I'), :dawud)
+  past = last_try(
+    played(arriving_at(:dawud), ["sit against eat", "eat against sit", "eat against rest"], 'I'),
+    :dawud,
+  )
   expect past.weighings.map(weighing => weighing.tilt) == [:right, :right]
   expect [0, 1, 2].map(count => letters_of(past.left_after(count)))
     == [as_letters("AEHIRST"), as_letters("IS"), as_letters("I")]
   expect (past.number, past.false_letter, past.verdict) == (1, 'I', :certain)
 }
 
-fn reason_at_dawuds(apologies: Size, loads: Str, named: Letter) -> Reason {
+fn reason_at_dawuds(apologies: Size, loads: [Str], named: Letter) -> Reason {
   round = Round { ..arriving_at(:dawud), visit: Visit { apologies } }
   last_try(played(round, loads, named), :dawud).reason()
 }
 
 test reason_at_dawuds {
-  0, ".LR. ..LR", 'E' => :cleared_by(1)
-  0, ".LR. ..LR", 'S' => :cleared_by(2)
-  0, ".LR.", 'S'      => :still_suspected
-  0, "", 'A'          => :still_suspected
-  1, "", 'I'          => :shown_by_apology
-  1, ".LR.", 'I'      => :shown_by_apology
-  2, ".LR.", 'I'      => :cleared_by(1)
-  0, ".LR.", 'Z'      => :never_said
+  0, ["sit against eat", "eat against rest"], 'E' => :cleared_by(1)
+  0, ["sit against eat", "eat against rest"], 'S' => :cleared_by(2)
+  0, ["sit against eat"], 'S'                     => :still_suspected
+  0, [], 'A'                                      => :still_suspected
+  1, [], 'I'                                      => :shown_by_apology
+  1, ["sit against eat"], 'I'                     => :shown_by_apology
+  2, ["sit against eat"], 'I'                     => :cleared_by(1)
+  0, ["sit against eat"], 'Z'                     => :never_said
 }
 
 test "an older save's tries are counted, and the one that it was saved in is kept" {
@@ -39,7 +42,11 @@ test "an older save's tries are counted, and the one that it was saved in is kep
 }
 
 test "a repeat that an older page charged for is among a finished try's weighings" {
-  visit = Visit { loads: [from_marks(".LR."), from_marks(".RL.")], named: 'I' }
+  visit = Visit {
+    loads: ["sit against eat", "eat against sit"].map(load => load_at(:dawud, load)),
+    named: 'I',
+  }
+
   past = last_try(without_casebook(Round { ..arriving_at(:dawud), visit }), :dawud)
   expect past.weighings.map(weighing => weighing.tilt) == [:right, :left]
 }
@@ -58,15 +65,15 @@ fn first_weights(round: Round, baker: Baker) -> List<Int?> {
 }
 
 test "a pan is weighed by its try's false letter, and not by the one named or a later one" {
-  var round = played(arriving_at(:dawud), ".LR. L..R", 'E')
+  var round = played(arriving_at(:dawud), ["sit against eat", "here against rest"], 'E')
   expect first_weights(round, :dawud) == [2, 3, 4, 4]
   round.move_on()
-  expect first_weights(played(round, "L..R", 'H'), :dawud) == [2, 3, 4, 4]
+  expect first_weights(played(round, ["here against rest"], 'H'), :dawud) == [2, 3, 4, 4]
 }
 
-// These are "no" against "go", and "home" against "one". Her first false letter is N.
+// Her first false letter is N.
 test "the weights that would tell the last baker's secret wait until she's caught" {
-  var round = played(arriving_at(:umm_khalil), "L....R. .R....L", 'T')
+  var round = played(arriving_at(:umm_khalil), ["no against go", "home against one"], 'T')
   expect first_weights(round, :umm_khalil) == [none, 2, 4, none]
   round.move_on()
   expect first_weights(round, :umm_khalil) == [none, 2, 4, none]

@@ -1,10 +1,9 @@
 // Loads the pans with words that have been weighed against each other already.
 import test_tabs { BrowserTab, css }
-import ./balance { Load }
 import ./helpers/pages {
   begin_morning_one, drawn_tilt, load_pans, name, open_round, spelled, weigh,
 }
-import ./helpers/rounds { arriving_at, without_casebook }
+import ./helpers/rounds { arriving_at, load_at, without_casebook }
 import ./round { Round, Visit, answer_at }
 import ./words { Letter }
 
@@ -87,9 +86,9 @@ test "what was weighed before an apology is new after it" {
   expect drawn_tilt(tab) == "level" and tab.is_visible("1 weighing left")
 }
 
-// An older page saved this, having charged for "sit" against "eat" both ways round.
+// An older page saved this, having charged for a repeat.
 fn paid_twice(named: Letter? = none) -> Round {
-  loads: List<Load> = [[:counter, :left, :right, :counter], [:counter, :right, :left, :counter]]
+  loads = ["sit against eat", "eat against sit"].map(load => load_at(:dawud, load))
   without_casebook(Round { ..arriving_at(:dawud), visit: Visit { loads, named } })
 }
 

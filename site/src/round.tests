@@ -1,4 +1,5 @@
 import ./balance { empty_load }
+import ./helpers/rounds { load_at }
 
 pub fn answer_at(seed: Int, baker: Baker, apologies: Size = 0) -> Letter {
   false_letter(seed, baker, apologies).letter
@@ -50,9 +51,7 @@ test "each catch lights one pane, and seven end the round" (seed: Int) {
 
 test "a mistake lights nothing, and the stall begins again" {
   var round = Round { seed: 1 }
-  var load = empty_load(Baker.yusuf.plea().words)
-  load[0] = :left
-  load[1] = :right
+  load = load_at(:yusuf, "my against father")
   round.weigh(load)
   round.weigh(load)
   expect round.visit.loads.size == 1

@@ -1,5 +1,5 @@
 import ./bakers { Baker }
-import ./helpers/rounds { after_weighing, count_caught }
+import ./helpers/rounds { after_weighing, count_caught, load_at }
 import ./inquiry { Inquiry, Plea }
 import ./words { words_of }
 
@@ -35,12 +35,7 @@ expect has_sure_load("Here. Sit. Eat. Rest.", 2)
 test "the opening that the page suggests, father against never, needs no luck afterward" {
   set_time_limit(120s)
   plea = Baker.yusuf.plea()
-  load: Load = plea.words.map(word => match word {
-    "FATHER" => Place.left
-    "NEVER" => Place.right
-    else => Place.counter
-  })
-
+  load = load_at(:yusuf, "father against never")
   for seen in Tilt.all {
     rest = explaining(plea.words, plea.suspects(), load, seen)
     expect is_settled(rest) or sure_load(plea.words, rest, plea.allowed_weighings - 1) is not none

@@ -1,11 +1,11 @@
 // What tests share that needs no page: ways to make a round, and to play it.
 import ../bakers { Baker }
-import ../balance { Load, Tilt, from_marks }
+import ../balance { Load, Place, Tilt, empty_load, positions_on }
 import ../history { PastTry }
 import ../inquiry { Inquiry, is_settled }
 import ../round { Round, answer_at }
 import ../strategy { sure_load }
-import ../words { Flaw, Letter }
+import ../words { Flaw, Letter, words_of }
 
 pub fn as_letters(text: Str) -> List<Letter> { text.bytes.filter_map(byte => Letter.of(byte)) }
 
@@ -39,9 +39,26 @@ pub fn finished_round() -> Round { guess_past(Baker.all.size, 1) }
 // The round as a page with no casebook would have saved it.
 pub fn without_casebook(round: Round) -> Round { Round { ..round, tries: [] } }
 
-// Weighs the loads that have these marks, and names a letter.
-pub fn played(take round: Round, loads: Str, named: Letter) -> Round {
-  for marks in loads.words() { round.weigh(from_marks(marks)) }
+// Reads a load such as "no one against short", whose first words are the left pan's. Of a word that
+// was said twice, it takes the first strip that's still on the counter.
+pub fn load_at(baker: Baker, text: Str) -> Load {
+  words = baker.plea().words
+  (left, some(right)) = text.cut_text(" against ") else panic("a load has two pans")
+  var load = empty_load(words)
+  for (heap, pan) in [(left, Place.left), (right, Place.right)] {
+    for word in words_of(heap) {
+      at = positions_on(load, :counter).first_where(position => words[position] == word)
+      load[at else panic("the word is on the counter")] = pan
+    }
+  }
+
+  load
+}
+
+// Weighs these loads at the present stall, and names a letter.
+pub fn played(take round: Round, loads: [Str], named: Letter) -> Round {
+  baker = round.scene().baker else panic("the round isn't over")
+  for load in loads { round.weigh(load_at(baker, load)) }
   round.name(named)
   round
 }

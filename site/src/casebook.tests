@@ -1,7 +1,5 @@
 import test_tabs { BrowserTab, css, open_tab, wait }
-import ./helpers/pages {
-  begin_morning_one, leave_round, load_pans, name, open_round, read, remarks, spelled, weigh,
-}
+import ./helpers/pages { begin_morning_one, leave_round, load_pans, name, open_round, read, remarks, spelled, weigh }
 import ./helpers/rounds { arriving_at, played, without_casebook }
 import ./round { Round, Visit, answer_at }
 

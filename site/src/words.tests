@@ -1,6 +1,7 @@
 import ./helpers/rounds { as_letters }
 
 
+
 expect words_of("Go home, son. Go!") == ["GO", "HOME", "SON", "GO"]
 expect words_of("no full stop") == ["NO", "FULL", "STOP"]
 expect words_of(" … ").is_empty()

@@ -1,6 +1,8 @@
 import test_tabs { BrowserTab, css, open_tab }
 import ./bakers { Baker }
-import ./helpers/pages { drawn_tilt, load_pans, name, open_round, remarks, spelled, weigh }
+import ./helpers/pages {
+  begin_morning_one, drawn_tilt, leave_round, load_pans, name, open_round, remarks, spelled, weigh,
+}
 import ./helpers/rounds { arriving_at }
 
 with test_tabs
@@ -30,6 +32,54 @@ test "where a letter may be heavy, Salim marks which way each could be false" {
   expect spelled(tab, ".forecast dd") == ["G○N●", "E○●H○●M○●O○●R○●S○●T○●", "G●N○"]
   tab.click("Weigh")
   expect standing(tab) == "G○N●"
+}
+
+test "on arriving at each stall, Salim's button loads these words" {
+  set_time_limit(120s)
+  (baker, left, right) = each(
+    (Baker.yusuf, "COMPLAINT", "MY WEIGHTS"),
+    (Baker.maryam, "TOOK DOUBLE", "MILL SPRING"),
+    (Baker.zaynab, "MOTHER", "IS MIND"),
+    (Baker.ishaq, "ALWAYS", "FORGET"),
+    (Baker.farrukh, "I STONES", "AM THESE"),
+    (Baker.dawud, "SIT", "EAT"),
+    (Baker.umm_khalil, "GOES", "HERE"),
+  )
+
+  tab = open_round(arriving_at(baker))
+  tab.click("Let Salim load the pans")
+  expect spelled(tab, ".pan-left .glass").join(" ") == left
+  expect spelled(tab, ".pan-right .glass").join(" ") == right
+}
+
+test "Salim gives his opening tip again after a mistake, and only he crosses out what it showed" {
+  tip = "“Try ‘father’ against ‘never.’ Six letters should outweigh five, "
+    + "unless one of the six is hollow.”"
+  tab = begin_morning_one()
+  expect tab.texts(css(".advice")) == [tip]
+  name(tab, "F")
+  tab.click("Hear the plea again")
+  expect tab.texts(css(".advice")) == [tip]
+  expect spelled(tab, ".chalk [aria-pressed=true]") == ["C"]
+  expect not tab.is_visible("Tap a letter to cross it out.")
+  tab.click("Salim, your apprentice, helps")
+  expect spelled(tab, ".chalk [aria-pressed=true]").is_empty()
+  expect tab.is_visible("Tap a letter to cross it out.")
+}
+
+test "Salim's switches in the casebook, at the stall and on the first screen are all one" {
+  set_time_limit(120s)
+  tab = open_round(arriving_at(:maryam))
+  expect tab.is_checked("Salim, your apprentice, helps")
+  expect tab.count(css(".forecast, .advice")) == 2
+  tab.click("Casebook")
+  tab.click("Salim helps")
+  tab.click("Close")
+  expect not tab.is_checked("Salim, your apprentice, helps")
+  expect tab.count(css(".forecast, .advice")) == 0
+  leave_round(tab)
+  tab.reload()
+  expect not tab.is_checked("Bring Salim, your apprentice, to keep track of the letters")
 }
 
 test "after a wasted weighing, Salim admits that he has no sure way" {

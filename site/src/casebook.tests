@@ -1,5 +1,7 @@
 import test_tabs { BrowserTab, css, open_tab, wait }
-import ./helpers/pages { begin_morning_one, leave_round, load_pans, name, open_round, read, remarks, spelled, weigh }
+import ./helpers/pages {
+  begin_morning_one, leave_round, load_pans, name, open_round, read, remarks, spelled, weigh,
+}
 import ./helpers/rounds { arriving_at, played, without_casebook }
 import ./round { Round, Visit, answer_at }
 
@@ -145,6 +147,51 @@ test "the last baker's letter isn't called heavy until she's caught" {
   expect has_story(tab, :umm_khalil) == is_caught
   text = read(tab, ".leaf").join("").replace("○ may be hollow · ● may be heavy", "")
   expect text.contains("heavy") == is_caught
+}
+
+test "the slate's marks and their key go with Salim, but the casebook keeps them" {
+  set_time_limit(120s)
+  key = "○ may be hollow · ● may be heavy"
+  tab = open_round(arriving_at(:farrukh))
+  expect tab.texts(css(".slate small")) == [key] and tab.has_text(css(".chalk"), "○")
+  expect tab.has_text(css(".chalk"), "●")
+  tab.click("Salim, your apprentice, helps")
+  expect not tab.has_text(css(".slate"), "○") and not tab.has_text(css(".slate"), "●")
+  weigh(tab, "here", "home")
+  name(tab, "R")
+  tab.click("Look back")
+  expect read(tab, ".who small") == ["On the slate: {key}"]
+  expect read(tab, ".result") == ["The right pan sank, leaving E○, M●, O● and R○."]
+  turn_to(tab, "Ishaq")
+  expect read(tab, ".entry h4") == ["Try 1"] and read(tab, ".who small").is_empty()
+}
+
+test "Salim lists the letters that a tilt which didn't come would have left" {
+  set_time_limit(120s)
+  (baker, left, right, letter, said) = each(
+    (
+      Baker.ishaq,
+      "hand",
+      "did",
+      "H",
+      "Doubtful. Had the left pan sunk, it would have left "
+        + "B, D, E, F, G, I, L, O, R, S, T, W and Y, too many for 2 weighings.",
+    ),
+    (
+      Baker.umm_khalil,
+      "no",
+      "go",
+      "N",
+      "Doubtful. Had the beam stayed level, it would have left "
+        + "E○●, H○●, M○●, O○●, R○●, S○● and T○●. I can’t see a sure way from there.",
+    ),
+  )
+
+  tab = open_round(arriving_at(baker))
+  weigh(tab, left, right)
+  name(tab, letter)
+  tab.click("Look back")
+  expect remarks(tab) == [said, "2 weighings went unspent."]
 }
 
 test "the casebook begins empty, leaves the pans alone, and goes with the round" {

@@ -1,6 +1,6 @@
 import test_tabs { BoundingBox, css, wait }
-import ./helpers/pages { begin_morning_one, drawn_tilt, name, open_round, weigh }
-import ./helpers/rounds { arriving_at, morning_hiding }
+import ./helpers/pages { begin_morning_one, drawn_tilt, name, open_round, read, weigh }
+import ./helpers/rounds { arriving_at, finished_round, morning_hiding }
 import ./round { Catch, Round, answer_at }
 
 with test_tabs
@@ -158,4 +158,19 @@ test "the second half of a slow double click doesn't skip a story" {
   expect tab.is_visible("The C is hollow.") and tab.count(css("dialog")) == 0
   tab.fire_event("Walk on", "click", detail: "1")
   expect tab.is_visible("Maryam")
+}
+
+test "on the last screen, the second half of a slow double click does nothing" {
+  set_time_limit(120s)
+  tab = open_round(finished_round())
+  dawud = css(".bakers li:nth-child(6) button")
+  wait(1s)
+  tab.fire_event(
+    if each(true, false) { "Walk another morning" } else { dawud },
+    "click",
+    detail: "2",
+  )
+  expect tab.is_visible("The city is awake.") and tab.count(css("dialog")) == 0
+  tab.fire_event(dawud, "click", detail: "1")
+  expect read(tab, "h3") == ["Dawud"]
 }

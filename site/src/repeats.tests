@@ -1,6 +1,8 @@
 // Loads the pans with words that have been weighed against each other already.
 import test_tabs { BrowserTab, css }
-import ./helpers/pages { begin_morning_one, drawn_tilt, load_pans, name, open_round, spelled, weigh }
+import ./helpers/pages {
+  begin_morning_one, drawn_tilt, load_pans, name, open_round, spelled, weigh,
+}
 import ./helpers/rounds { arriving_at, load_at, without_casebook }
 import ./round { Round, Visit, answer_at }
 import ./words { Letter }

@@ -1,8 +1,8 @@
 // What the page saves, and what it makes of a save that it finds.
 import json
-import test_tabs { css }
+import test_tabs { css, open_tab }
 import ./bakers { Baker }
-import ./helpers/pages { begin_morning_one, name, open_round, weigh }
+import ./helpers/pages { begin_morning_one, name, open_round, read, weigh }
 import ./helpers/rounds { arriving_at, finished_round }
 
 with test_tabs
@@ -17,6 +17,46 @@ test "walking through the market saves the rounds that other tests begin from" {
     name(tab, "CEEHRIN"[at..at + 1])
     tab.click(css(".tale .primary"))
   }
+}
+
+test "a save has just this form" {
+  tab = begin_morning_one()
+  weigh(tab, "father", "never")
+  name(tab, "F")
+  tab.click("Hear the plea again")
+  tab.click("Salim, your apprentice, helps")
+  tab.click("Cross out E")
+  saved = `{"round":{"seed":1,"catches":[],`
+    + `"visit":{"apologies":1,"earlier_weighings":1,"loads":[],"crossed_out":[69]},`
+    + `"tries":[{"stall":0,"apologies":0,"loads":[".L.......R............."],"named":70}]},`
+    + `"has_apprentice":false,"has_sound":false}`
+  expect tab.stored(:local, "bakers-words") == saved
+  weigh(tab, "my", "me")
+  places = `"left","counter","counter","right"` + `,"counter"`.repeat(19)
+  expect tab.stored(:local, "bakers-words")
+    == saved.replace(`"loads":[]`, `"loads":[[` + places + "]]")
+}
+
+test "an older save's note of the tries that weren't kept stays above the next try" {
+  set_time_limit(120s)
+  note = "Tries 1 to 3 came before the casebook, so their weighings weren’t kept."
+  tab = open_tab("/")
+  tab.store(
+    :local,
+    "bakers-words",
+    `{"round":{"seed":1,"visit":{"apologies":3}},"has_sound":false}`,
+  )
+  tab.reload()
+  tab.click("Casebook")
+  expect read(tab, ":is(.unkept, .entry)") == [note]
+  tab.click("Close")
+  name(tab, "A")
+  tab.click("Look back")
+  expect read(tab, ":is(.unkept, .entry header, .named)") == [
+    note,
+    "Try 4 A mistake",
+    "You named A. The false letter was E. A could still have been false.",
+  ]
 }
 
 test "the page remembers whether it's muted" {

@@ -1,7 +1,5 @@
 import ./helpers/rounds { as_letters }
 
-
-
 expect words_of("Go home, son. Go!") == ["GO", "HOME", "SON", "GO"]
 expect words_of("no full stop") == ["NO", "FULL", "STOP"]
 expect words_of(" … ").is_empty()

@@ -25,24 +25,13 @@ fn Round.truth(self, baker: Baker) -> Flaw {
   false_letter(@seed, baker, @visit.apologies)
 }
 
-// The false letter that the last of this many apologies has shown.
-fn shown_letter(seed: Int, baker: Baker, apologies: Size) -> Letter? {
+// The letter that's ruled out of a try, because the apology just before showed it to be false.
+fn ruled_out_letter(seed: Int, baker: Baker, apologies: Size) -> Letter? {
   require letters_in(baker.plea().words).size >= 2
+  claim (result is none) == (apologies == 0)
+  claim if apologies > 0 { result == false_letter(seed, baker, apologies - 1).letter }
   claim result != false_letter(seed, baker, apologies).letter
 
   if apologies == 0 { return none }
   false_letter(seed, baker, apologies - 1).letter
-}
-
-// The false letter that the latest apology at this stall has shown.
-fn Round.ruled_out(self, baker: Baker) -> Letter? {
-  require letters_in(baker.plea().words).size >= 2
-  claim (result is none) == (@visit.apologies == 0)
-  claim if @visit.apologies > 0 {
-    result == false_letter(@seed, baker, @visit.apologies - 1).letter
-  }
-
-  claim result != @truth(baker).letter
-
-  shown_letter(@seed, baker, @visit.apologies)
 }

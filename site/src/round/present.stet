@@ -43,14 +43,15 @@ fn Round.inquiry(self) -> Inquiry? {
   claim (result is none) == (@baker() is none)
   claim if result is some(inquiry) and @baker() is some(baker) {
     inquiry.plea == baker.plea()
-      and inquiry.ruled_out == @ruled_out(baker)
+      and inquiry.ruled_out == ruled_out_letter(@seed, baker, @visit.apologies)
       and inquiry.weighings.map(weighing => weighing.load) == paid_for(baker.plea(), @visit.loads)
       and explains(@truth(baker), baker.plea().words, inquiry.weighings)
       and inquiry.suspects.has(@truth(baker))
   }
 
   baker = try @baker()
-  replay(baker.plea(), @ruled_out(baker), @visit.loads, @truth(baker))
+  ruled_out = ruled_out_letter(@seed, baker, @visit.apologies)
+  replay(baker.plea(), ruled_out, @visit.loads, @truth(baker))
 }
 
 // This is none until a letter has been named.

@@ -70,13 +70,13 @@ fn retell(seed: Int, baker: Baker, kept: KeptTry) -> PastTry {
   claim result.false_letter == false_letter(seed, baker, kept.apologies).letter
 
   claim result.plea == baker.plea()
-    and result.ruled_out == shown_letter(seed, baker, kept.apologies)
+    and result.ruled_out == ruled_out_letter(seed, baker, kept.apologies)
 
   // Even in an edited save, no tilt is false.
   claim explains(false_letter(seed, baker, kept.apologies), baker.plea().words, result.weighings)
 
   (plea, truth) = (baker.plea(), false_letter(seed, baker, kept.apologies))
-  ruled_out = shown_letter(seed, baker, kept.apologies)
+  ruled_out = ruled_out_letter(seed, baker, kept.apologies)
   loads = kept.loads.map(marks => from_marks(marks))
 
   // A replay would leave out a repeat, which an older page may have charged for.

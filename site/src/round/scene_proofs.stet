@@ -38,7 +38,8 @@ pub proof fn keeps_the_secret(one: Round, other: Round, baker: Baker) {
   require one.catches == other.catches and one.visit == other.visit
   require one.baker() == baker and one.visit.named is none
   require one.inquiry() returns _ and other.inquiry() returns _
-  require one.ruled_out(baker) == other.ruled_out(baker)
+  require ruled_out_letter(one.seed, baker, one.visit.apologies)
+    == ruled_out_letter(other.seed, baker, other.visit.apologies)
   require every load in paid_for(baker.plea(), one.visit.loads) {
     true_tilt(baker.plea().words, load, one.truth(baker))
       == true_tilt(baker.plea().words, load, other.truth(baker))

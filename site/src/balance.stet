@@ -14,29 +14,6 @@ pub type Load = List<Place>
 
 pub fn empty_load(words: [Text]) -> Load { List.filled(words.size, Place.counter) }
 
-table mark_of(place: Place) -> u8 {
-  :counter => '.'
-  :left    => 'L'
-  :right   => 'R'
-}
-
-table place_of(mark: u8) -> Place {
-  'L'  => :left
-  'R'  => :right
-  else => :counter
-}
-
-// Writes a load with a mark for each word, as in ".LR.", which takes a ninth of the room in a save.
-pub fn to_marks(load: [Place]) -> Text {
-  claim from_marks(result) == load
-
-  var marks = ""
-  for place in load { marks.push(mark_of(place)) }
-  marks
-}
-
-pub fn from_marks(marks: Str) -> Load { marks.bytes.map(place_of) }
-
 // Returns the positions of the words that are in one place.
 pub fn positions_on(load: [Place], place: Place) -> List<Int> {
   claim result == range_list(0, load.size).filter(at => load[at] == place)

@@ -24,9 +24,3 @@ test "the words on a pan add up" {
   expect tilt(said, [:left, :right, :right], Flaw { letter: 'S', fault: :hollow }) == :right
   expect positions_on([:left, :right, :right], :right) == [1, 2]
 }
-
-expect to_marks([:counter, :left, :right, :counter]) == ".LR."
-
-test "a load's marks read back as that load" (load: Load) {
-  expect from_marks(to_marks(load)) == load
-}

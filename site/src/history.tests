@@ -1,5 +1,5 @@
 import ./balance { Load, Place, compare, empty_load, positions_on }
-import ./helpers/rounds { arriving_at, as_letters, last_try, load_at, played, without_casebook }
+import ./helpers/rounds { arriving_at, as_letters, last_try, played }
 import ./inquiry { letters_of }
 import ./round { Catch, Round, Visit, answer_at }
 
@@ -29,26 +29,6 @@ test reason_at_dawuds {
   1, ["sit against eat"], 'I'                     => :shown_by_apology
   2, ["sit against eat"], 'I'                     => :cleared_by(1)
   0, ["sit against eat"], 'Z'                     => :never_said
-}
-
-test "an older save's tries are counted, and the one that it was saved in is kept" {
-  var round =
-    without_casebook(Round { ..arriving_at(:dawud), visit: Visit { apologies: 2, named: 'R' } })
-  for _ in 0..2 {
-    expect Baker.all.map(baker => round.part(baker).unkept) == [1, 1, 1, 1, 1, 2, 0]
-    expect round.part(:dawud).tries.map(past => (past.number, past.verdict)) == [(3, :lucky)]
-    round.move_on()
-  }
-}
-
-test "a repeat that an older page charged for is among a finished try's weighings" {
-  visit = Visit {
-    loads: ["sit against eat", "eat against sit"].map(load => load_at(:dawud, load)),
-    named: 'I',
-  }
-
-  past = last_try(without_casebook(Round { ..arriving_at(:dawud), visit }), :dawud)
-  expect past.weighings.map(weighing => weighing.tilt) == [:right, :left]
 }
 
 // The weights of a baker's first try, with the left pan's before the right's.

@@ -6,17 +6,20 @@
 import json { Json }
 import random
 import ./bakers { Baker }
-import ./balance {
-  Load, Place, from_marks, is_on_pan, is_repeat, tilt, to_marks, true_tilt, true_weight,
-}
+import ./balance { Load, Place, is_on_pan, is_repeat, tilt, true_tilt, true_weight }
 import ./history { Confession, Part, PastTry }
 import ./inquiry { Finding, Inquiry, Plea, Weighing, explains }
 import ./scene { Scene }
 import ./words { Fault, Flaw, Letter, letters_in }
 
-part round/picking, round/moves, round/present, round/retelling
+part round/picking    // Picks the false letter.
+part round/moves      // Weighs, crosses out, names and moves on.
+part round/present    // Works out what the present stall shows.
+part round/retelling  // Builds the casebook.
+part round/saves      // Lists the saves that there have been, and allows for the older ones.
 part round/scene_proofs, round/casebook_proofs
 
+// How a baker was caught. The weighings and apologies are those of all the tries at that stall.
 pub data Catch is Json { letter: Letter, weighings: Size, is_certain: Bool, apologies: Size }
 
 // What has happened so far at the stall where the inspector stands.
@@ -31,7 +34,7 @@ pub data Visit is Json {
 }
 
 // A try that's over, which came after this many apologies at its stall. Every move saves them all,
-// so their loads are kept as marks, and aren't read until the casebook is opened.
+// so their loads are packed as text, and aren't read until the casebook is opened.
 pub data KeptTry is Json { stall: Size, apologies: Size, loads: List<Text>, named: Letter }
 
 // `catches` has one entry for each stall that has been left behind, and `tries` one for each try,

@@ -18,7 +18,7 @@ pub proof fn is_written_as_played(round: Round, baker: Baker, inquiry: Inquiry, 
 
   if round.named_try() is some(kept) {
     prove round.tries_at(baker).last() == kept
-    prove kept.loads.map(marks => from_marks(marks)) == round.visit.loads
+    prove kept.loads.map(packed => unpack_load(packed)) == round.visit.loads
     spec past = retell(round.seed, baker, kept)
     prove round.part(baker).tries.last() == past
     prove every load in round.visit.loads { load.size == baker.plea().words.size }

@@ -62,11 +62,7 @@ pub fn Round.name(edit self, letter: Letter) {
   claim only_adds(old self, self)
 
   if @visit.named is not none { return }
-  if @inquiry() is some(inquiry) {
-    proof paid_loads_stay_paid(inquiry.plea, @visit.loads)
-    @visit.loads = inquiry.weighings.map(weighing => weighing.load)
-  }
-
+  @drop_unpaid_loads()
   @visit.named = letter
 }
 

@@ -52,13 +52,6 @@ test "each try is kept as the inspector moves on, and not before a letter is nam
   expect round.tries.map(kept => kept.named) == ['F', 'Z', answer_at(1, :yusuf, apologies: 2), 'E']
 }
 
-test "a saved load that was never weighed isn't counted in the totals" {
-  var round = Round { seed: 1, visit: Visit { loads: [[:left, :right]] } }
-  round.name(round.answer())
-  round.move_on()
-  expect round.catches[0].weighings == 0
-}
-
 // How often the inspector presses Weigh, which may be more often than the stall allows.
 type Presses = Int where 0 <= it <= 6
 data Try { presses: Presses, is_right: Bool }

@@ -85,17 +85,3 @@ fn Round.caught(self) -> List<Letter> {
   if @has_caught_here() and @visit.named is some(letter) { letters.push(letter) }
   letters
 }
-
-// The loads that cost a weighing. A save may have others, if it was edited, or made for an older
-// plea, or by an older page that charged for repeats.
-spec fn paid_for(plea: Plea, loads: [Load]) -> [Load] {
-  latest = loads.last() else return []
-  earlier = paid_for(plea, loads[..loads.size - 1])
-  if is_allowed(plea, earlier, latest) { earlier + [latest] } else { earlier }
-}
-
-proof fn paid_loads_stay_paid(plea: Plea, loads: [Load]) {
-  claim paid_for(plea, paid_for(plea, loads)) == paid_for(plea, loads)
-
-  if loads.size > 0 { paid_loads_stay_paid(plea, loads[..loads.size - 1]) }
-}

@@ -16,7 +16,7 @@ pub fn Round.part(self, baker: Baker) -> Part {
   kept = @tries_at(baker)
   Part {
     baker,
-    unkept: kept.first()?.apologies else @tries_behind(baker),
+    unkept: @tries_before_casebook(baker, kept),
     tries: kept.map(other => retell(@seed, baker, other)),
     confession: @confession(baker),
   }
@@ -34,7 +34,7 @@ fn Round.named_try(self) -> KeptTry? {
   KeptTry {
     stall: Int(try @baker()),
     apologies: @visit.apologies,
-    loads: @visit.loads.map(load => to_marks(load)),
+    loads: @visit.loads.map(load => pack_load(load)),
     named: try @visit.named,
   }
 }
@@ -58,12 +58,6 @@ fn Round.confession(self, baker: Baker) -> Confession? {
   Confession { flaw: Flaw { letter, fault: baker.fault }, is_certain, story: baker.story() }
 }
 
-// How many tries at this baker's stall have been left behind, whether or not they were kept.
-fn Round.tries_behind(self, baker: Baker) -> Int {
-  if @catches.get(Int(baker)) is some(caught) { return caught.apologies + 1 }
-  if @baker() == baker { @visit.apologies } else { 0 }
-}
-
 // Works out again what a try showed, for the casebook.
 fn retell(seed: Int, baker: Baker, kept: KeptTry) -> PastTry {
   claim result.number == kept.apologies + 1 and result.named == kept.named
@@ -77,19 +71,13 @@ fn retell(seed: Int, baker: Baker, kept: KeptTry) -> PastTry {
 
   (plea, truth) = (baker.plea(), false_letter(seed, baker, kept.apologies))
   ruled_out = ruled_out_letter(seed, baker, kept.apologies)
-  loads = kept.loads.map(marks => from_marks(marks))
-
-  // A replay would leave out a repeat, which an older page may have charged for.
-  var weighings = loads
-    .filter(load => load.size == plea.words.size)
-    .map(load => Weighing { load, tilt: tilt(plea.words, load, truth) })
-  weighings.truncate(plea.allowed_weighings)
+  loads = kept.loads.map(packed => unpack_load(packed))
 
   PastTry {
     number: kept.apologies + 1,
     plea,
     ruled_out,
-    weighings,
+    weighings: charged_weighings(plea, loads, truth),
     named: kept.named,
     false_letter: truth.letter,
     verdict: replay(plea, ruled_out, loads, truth).name(kept.named, truth).verdict,

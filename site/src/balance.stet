@@ -14,6 +14,11 @@ pub type Load = List<Place>
 
 pub fn empty_load(words: [Text]) -> Load { List.filled(words.size, Place.counter) }
 
+// Whether a load has a place for each of the words, and something on both pans.
+pub fn is_weighable(words: [Text], load: [Place]) -> Bool {
+  load.size == words.size and load.has(:left) and load.has(:right)
+}
+
 // Returns the positions of the words that are in one place.
 pub fn positions_on(load: [Place], place: Place) -> List<Int> {
   claim result == range_list(0, load.size).filter(at => load[at] == place)

@@ -2,7 +2,7 @@
 import ./balance { Load, Place, Tilt, explaining }
 import ./history { PastTry }
 import ./inquiry { is_settled, letters_of }
-import ./last_weighing { can_be_parted }
+import ./last_weighing { can_be_told_apart }
 import ./strategy { is_solvable, sure_load }
 import ./words { Flaw }
 
@@ -50,7 +50,7 @@ pub fn judge(past: PastTry, at: Size) -> Judgment {
 
   // With one weighing to come, there really was no sure way from there.
   claim if result is :doubtful(doubt) and doubt.remaining == 1 {
-    not can_be_parted(past.plea.words, doubt.suspects)
+    not can_be_told_apart(past.plea.words, doubt.suspects)
   }
 
   (words, weighing) = (past.plea.words, past.weighings[at])

@@ -1,10 +1,10 @@
 // The search for a last weighing, which misses none.
-import ./balance { Load, Place, Tilt, compare, true_tilt, true_weight }
+import ./balance { Load, Place, Tilt, compare, is_weighable, true_tilt, true_weight }
 import ./inquiry { letters_of }
 import ./words { Flaw, Letter, letter_weight, weight }
 
 // Whether no two of the suspects' letters could tilt the beam the same way.
-pub spec fn sends_apart(words: [Text], suspects: [Flaw], load: [Place]) -> Bool {
+pub spec fn tells_apart(words: [Text], suspects: [Flaw], load: [Place]) -> Bool {
   every a in suspects {
     every b in suspects {
       a.letter == b.letter or true_tilt(words, load, a) != true_tilt(words, load, b)
@@ -12,19 +12,20 @@ pub spec fn sends_apart(words: [Text], suspects: [Flaw], load: [Place]) -> Bool 
   }
 }
 
-pub fn is_fair(words: [Text], load: [Place]) -> Bool {
-  load.size == words.size and load.has(:left) and load.has(:right)
-}
-
 // Whether there's a sure last weighing, with however many words.
-pub spec fn can_be_parted(words: [Text], suspects: [Flaw]) -> Bool {
-  any load: Load { is_fair(words, load) and sends_apart(words, suspects, load) }
+pub spec fn can_be_told_apart(words: [Text], suspects: [Flaw]) -> Bool {
+  any load: Load {
+    is_weighable(words, load) and tells_apart(words, suspects, load)
+  }
 }
 
-// Returns a load that sends each of the suspects' letters a different way, if there is one.
+// Returns a load that tells the suspects' letters apart, if there is one.
 pub fn last_load(words: [Text], suspects: [Flaw]) -> Load? {
-  claim if result is some(load) { is_fair(words, load) and sends_apart(words, suspects, load) }
-  claim (result is not none) == can_be_parted(words, suspects)
+  claim if result is some(load) {
+    is_weighable(words, load) and tells_apart(words, suspects, load)
+  }
+
+  claim (result is not none) == can_be_told_apart(words, suspects)
 
   if letters_of(suspects).size > 3 {
     proof four_are_too_many(words, suspects)
@@ -85,7 +86,7 @@ fn is_hopeless(leans: [Lean]) -> Bool {
   false
 }
 
-// Tries each place for each word, from the last to the first, until the letters are parted.
+// Tries each place for each word, from the last to the first, until the letters are told apart.
 fn place_words(words: [Text], leans: [Lean], has_left: Bool, has_right: Bool) -> Load? {
   proved require every lean in leans { lean.unplaced == whole_weight(words, lean.flaw) }
   claim if result is some(load) { completes(words, load, leans, has_left, has_right) }
@@ -95,7 +96,7 @@ fn place_words(words: [Text], leans: [Lean], has_left: Bool, has_right: Bool) ->
 
   if is_hopeless(leans) {
     prove every load: Load {
-      if load.size == words.size { not parts(words, load, leans) }
+      if load.size == words.size { not will_tell_apart(words, load, leans) }
     } by {
       bound_tilts_stay(words, load, leans)
     }
@@ -164,7 +165,8 @@ spec fn final_tilt(words: [Text], load: [Place], lean: Lean) -> Tilt {
   if total > 0 { :left } else if total < 0 { :right } else { :level }
 }
 
-spec fn parts(words: [Text], load: [Place], leans: [Lean]) -> Bool {
+// This is `tells_apart` for a load of the words that aren't yet placed.
+spec fn will_tell_apart(words: [Text], load: [Place], leans: [Lean]) -> Bool {
   every i in 0..leans.size {
     every j in 0..leans.size {
       leans[i].flaw.letter == leans[j].flaw.letter
@@ -173,7 +175,8 @@ spec fn parts(words: [Text], load: [Place], leans: [Lean]) -> Bool {
   }
 }
 
-// Whether this load of the words that aren't yet placed fills both pans, and parts the letters.
+// Whether this load of the words that aren't yet placed fills both pans and tells the letters
+// apart.
 spec fn completes(
   words: [Text],
   load: [Place],
@@ -184,7 +187,7 @@ spec fn completes(
   load.size == words.size
     and (has_left or load.has(:left))
     and (has_right or load.has(:right))
-    and parts(words, load, leans)
+    and will_tell_apart(words, load, leans)
 }
 
 spec fn follows(next: [Lean], leans: [Lean], word: Str, place: Place) -> Bool {
@@ -197,14 +200,14 @@ spec fn follows(next: [Lean], leans: [Lean], word: Str, place: Place) -> Bool {
 // A beam has three tilts, so two of any four letters share one.
 pub proof fn four_are_too_many(words: [Text], suspects: [Flaw]) {
   require letters_of(suspects).size > 3
-  claim not can_be_parted(words, suspects)
+  claim not can_be_told_apart(words, suspects)
 
   spec letters = letters_of(suspects)
   if suspects.first_where(flaw => flaw.letter == letters[0]) is some(a)
       and suspects.first_where(flaw => flaw.letter == letters[1]) is some(b)
       and suspects.first_where(flaw => flaw.letter == letters[2]) is some(c)
       and suspects.first_where(flaw => flaw.letter == letters[3]) is some(d) {
-    prove every load: Load { not sends_apart(words, suspects, load) } by {
+    prove every load: Load { not tells_apart(words, suspects, load) } by {
       prove not [a, b, c, d].all_distinct(flaw => true_tilt(words, load, flaw))
     }
   }

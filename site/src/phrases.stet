@@ -4,7 +4,7 @@ import ./balance { Load, Place, Tilt }
 import ./hindsight { Doubt }
 import ./history { Reason }
 import ./inquiry { Inquiry, Verdict, is_settled, letters_of }
-import ./last_weighing { can_be_parted, four_are_too_many, sends_apart }
+import ./last_weighing { can_be_told_apart, four_are_too_many, tells_apart }
 import ./strategy { sure_load }
 import ./words { Fault, Letter }
 
@@ -45,17 +45,18 @@ fn aim(inquiry: Inquiry) -> Str {
   // When he asks for such a weighing, there is one, and the balance would take it.
   claim if result == send_each_apart and not is_settled(inquiry.suspects) {
     any load: Load {
-      inquiry.refusal(load) is none and sends_apart(inquiry.plea.words, inquiry.suspects, load)
+      inquiry.refusal(load) is none and tells_apart(inquiry.plea.words, inquiry.suspects, load)
     }
   }
 
   // And with one weighing left, he asks for it whenever there is one.
-  claim if inquiry.weighings_left() == 1 and can_be_parted(inquiry.plea.words, inquiry.suspects) {
+  claim if inquiry.weighings_left() == 1
+      and can_be_told_apart(inquiry.plea.words, inquiry.suspects) {
     result == send_each_apart
   }
 
   prove if letters_of(inquiry.suspects).size > 3 {
-    not can_be_parted(inquiry.plea.words, inquiry.suspects)
+    not can_be_told_apart(inquiry.plea.words, inquiry.suspects)
   } by {
     four_are_too_many(inquiry.plea.words, inquiry.suspects)
   }

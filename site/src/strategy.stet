@@ -1,23 +1,23 @@
 // Finds weighings that are sure to catch the false letter. It sees the suspects, and never the
 // truth.
-import ./balance { Load, Place, Tilt, compare, empty_load, explaining, true_tilt }
+import ./balance { Load, Place, Tilt, compare, empty_load, explaining, is_weighable, true_tilt }
 import ./inquiry { is_settled, letters_of }
-import ./last_weighing { can_be_parted, is_fair, last_load, sends_apart }
+import ./last_weighing { can_be_told_apart, last_load, tells_apart }
 import ./words { Flaw, weight }
 
 // Trying every load of a long plea would take hours. This many handfuls covers every load of up to
 // eight words, and those with one or two words to a pan for the longest plea.
 const max_handfuls = 280
 
-// After a wasted weighing, following up every load could freeze the page for a minute.
-const max_tries = 8
+// After a wasted weighing, following up every candidate load could freeze the page for a minute.
+const max_candidates = 8
 
 // Whether some way of weighing finds the letter in time, whatever the beam does.
 pub spec fn is_solvable(words: [Text], suspects: [Flaw], weighings: Int) -> Bool {
   if is_settled(suspects) { return true }
   if weighings <= 0 { return false }
   any load: Load {
-    is_fair(words, load) and every seen: Tilt {
+    is_weighable(words, load) and every seen: Tilt {
       is_solvable(words, explaining(words, suspects, load, seen), weighings - 1)
     }
   }
@@ -26,7 +26,7 @@ pub spec fn is_solvable(words: [Text], suspects: [Flaw], weighings: Int) -> Bool
 // Returns a load after which the letter can still be found without luck, if the search finds one.
 pub fn sure_load(words: [Text], suspects: [Flaw], weighings: Int) -> Load? {
   claim if result is some(load) {
-    weighings > 0 and is_fair(words, load) and every seen: Tilt {
+    weighings > 0 and is_weighable(words, load) and every seen: Tilt {
       is_solvable(words, explaining(words, suspects, load, seen), weighings - 1)
     }
   }
@@ -37,14 +37,14 @@ pub fn sure_load(words: [Text], suspects: [Flaw], weighings: Int) -> Load? {
   }
 
   claim if result is not none { is_solvable(words, suspects, weighings) }
-  claim if weighings == 1 and result is some(load) { sends_apart(words, suspects, load) }
+  claim if weighings == 1 and result is some(load) { tells_apart(words, suspects, load) }
 
   // With one weighing left, he never speaks of luck while there's a sure way.
-  claim if weighings == 1 { (result is not none) == can_be_parted(words, suspects) }
+  claim if weighings == 1 { (result is not none) == can_be_told_apart(words, suspects) }
 
   if weighings <= 0 { return none }
   for load in promising_loads(words, suspects, weighings) {
-    is_sure = is_fair(words, load) and Tilt.all.all(seen => {
+    is_sure = is_weighable(words, load) and Tilt.all.all(seen => {
       rest = explaining(words, suspects, load, seen)
       is_settled(rest) or sure_load(words, rest, weighings - 1) is not none
     })
@@ -129,7 +129,7 @@ fn promising_loads(words: [Text], suspects: [Flaw], weighings: Int) -> List<Load
   }
 
   var best = splits.values().sorted_by(split => (split.largest_group, split.word_count))
-  best.truncate(max_tries)
+  best.truncate(max_candidates)
   best.map(split => split.load)
 }
 

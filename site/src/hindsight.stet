@@ -1,9 +1,9 @@
 // What Salim makes of a try that's over. He judges each weighing by what was known before it.
-import ./balance { Load, Place, Tilt, explaining }
+import ./balance { Load, Tilt, explaining }
 import ./history { PastTry }
 import ./inquiry { is_settled, letters_of }
 import ./last_weighing { can_be_told_apart }
-import ./strategy { is_solvable, sure_load }
+import ./strategy { is_solvable, needs_no_luck, sure_load }
 import ./words { Flaw }
 
 // A tilt that loses his way, with the suspects and weighings that it leaves.
@@ -19,14 +19,6 @@ fn sees_a_way(words: [Text], suspects: [Flaw], weighings: Size) -> Bool {
   claim if result { is_solvable(words, suspects, weighings) }
 
   is_settled(suspects) or sure_load(words, suspects, weighings) is not none
-}
-
-// Whether the letter can be found in this many weighings, of which this load is the first, whatever
-// the beam does.
-spec fn needs_no_luck(words: [Text], suspects: [Flaw], load: [Place], weighings: Int) -> Bool {
-  weighings > 0 and every seen: Tilt {
-    is_solvable(words, explaining(words, suspects, load, seen), weighings - 1)
-  }
 }
 
 // Judges the weighing at this position, counting from 0.

@@ -1,5 +1,7 @@
 // One stall's puzzle: a plea, the weighings made so far, and the suspects that they leave.
-import ./balance { Load, Place, Tilt, explaining, is_repeat, repeated_tilt, tilt, true_tilt }
+import ./balance {
+  Load, Place, Tilt, explaining, is_repeat, is_weighable, repeated_tilt, tilt, true_tilt,
+}
 import ./words { Fault, Flaw, Letter, is_said, letters_in }
 
 // All that the inspector knows on arriving. `faults` are the ways in which the letter may be false.
@@ -146,6 +148,9 @@ pub fn Inquiry.refusal(self, load: [Place]) -> Refusal? {
 
   // The player is never told that the weighings have run out while one is left.
   claim if result == :none_left { @weighings.size == @plea.allowed_weighings }
+
+  // What Salim takes for a weighable load is one to the balance too.
+  claim if is_weighable(@plea.words, load) { result != :wrong_words and result != :empty_pan }
 
   if load.size != @plea.words.size { return :wrong_words }
   if @reading(load) is not none { return :already_weighed }

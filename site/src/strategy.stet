@@ -14,26 +14,28 @@ const max_candidates = 8
 
 // Whether some way of weighing finds the letter in time, whatever the beam does.
 pub spec fn is_solvable(words: [Text], suspects: [Flaw], weighings: Int) -> Bool {
+  decreases (max(weighings, 0), 1)
+
   if is_settled(suspects) { return true }
-  if weighings <= 0 { return false }
   any load: Load {
-    is_weighable(words, load) and every seen: Tilt {
-      is_solvable(words, explaining(words, suspects, load, seen), weighings - 1)
-    }
+    is_weighable(words, load) and needs_no_luck(words, suspects, load, weighings)
+  }
+}
+
+// Whether the letter can be found in this many weighings, of which this load is the first, whatever
+// the beam does.
+pub spec fn needs_no_luck(words: [Text], suspects: [Flaw], load: [Place], weighings: Int) -> Bool {
+  decreases (max(weighings, 0), 0)
+
+  weighings > 0 and every seen: Tilt {
+    is_solvable(words, explaining(words, suspects, load, seen), weighings - 1)
   }
 }
 
 // Returns a load after which the letter can still be found without luck, if the search finds one.
 pub fn sure_load(words: [Text], suspects: [Flaw], weighings: Int) -> Load? {
   claim if result is some(load) {
-    weighings > 0 and is_weighable(words, load) and every seen: Tilt {
-      is_solvable(words, explaining(words, suspects, load, seen), weighings - 1)
-    }
-  }
-
-  // Both pans are loaded, with the baker's own words.
-  claim if result is some(load) {
-    load.size == words.size and load.has(:left) and load.has(:right)
+    is_weighable(words, load) and needs_no_luck(words, suspects, load, weighings)
   }
 
   claim if result is not none { is_solvable(words, suspects, weighings) }

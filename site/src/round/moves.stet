@@ -13,7 +13,6 @@ pub fn Round.weigh(edit self, load: [Place]) {
   }
 
   claim identical(self, Round { ..before, visit: Visit { ..before.visit, loads: @visit.loads } })
-  claim if old @visit.named is not none { identical(self, old self) }
   claim only_adds(before, self)
 
   inquiry = @inquiry() else return

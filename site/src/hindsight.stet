@@ -1,7 +1,7 @@
 // What Salim makes of a try that's over. He judges each weighing by what was known before it.
 import ./balance { Load, Tilt, explaining }
 import ./history { PastTry }
-import ./inquiry { is_settled, letters_of }
+import ./inquiry { are_too_many, is_settled, letters_of }
 import ./last_weighing { can_be_told_apart }
 import ./strategy { is_solvable, needs_no_luck, sure_load }
 import ./words { Flaw }
@@ -63,7 +63,7 @@ pub fn judge(past: PastTry, at: Size) -> Judgment {
   :sure
 }
 
-pub fn Doubt.has_too_many(self) -> Bool { letters_of(@suspects).size > 3.pow(@remaining) }
+pub fn Doubt.has_too_many(self) -> Bool { are_too_many(@suspects, @remaining) }
 
 pub fn haste(past: PastTry) -> Haste? {
   spec known = past.left_after(past.weighings.size)

@@ -56,6 +56,13 @@ pub fn letters_of(suspects: [Flaw]) -> List<Letter> {
   letters
 }
 
+// The most letters that this many weighings could tell apart, since each has three outcomes.
+pub fn most_letters_for(weighings: Int) -> Int { 3.pow(weighings) }
+
+pub fn are_too_many(suspects: [Flaw], weighings: Int) -> Bool {
+  letters_of(suspects).size > most_letters_for(weighings)
+}
+
 // Whether the beam would have done all this, if `flaw` were the false letter.
 pub spec fn explains(flaw: Flaw, words: [Text], weighings: [Weighing]) -> Bool {
   every weighing in weighings { weighing.tilt == true_tilt(words, weighing.load, flaw) }

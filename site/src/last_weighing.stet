@@ -1,6 +1,6 @@
 // The search for a last weighing, which misses none.
 import ./balance { Load, Place, Tilt, compare, is_weighable, true_tilt, true_weight }
-import ./inquiry { letters_of }
+import ./inquiry { are_too_many, letters_of }
 import ./words { Flaw, Letter, letter_weight, weight }
 
 // Whether no two of the suspects' letters could tilt the beam the same way.
@@ -27,7 +27,7 @@ pub fn last_load(words: [Text], suspects: [Flaw]) -> Load? {
 
   claim (result is not none) == can_be_told_apart(words, suspects)
 
-  if letters_of(suspects).size > 3 {
+  if are_too_many(suspects, 1) {
     proof four_are_too_many(words, suspects)
     return none
   }
@@ -199,7 +199,7 @@ spec fn follows(next: [Lean], leans: [Lean], word: Str, place: Place) -> Bool {
 
 // A beam has three tilts, so two of any four letters share one.
 pub proof fn four_are_too_many(words: [Text], suspects: [Flaw]) {
-  require letters_of(suspects).size > 3
+  require are_too_many(suspects, 1)
   claim not can_be_told_apart(words, suspects)
 
   spec letters = letters_of(suspects)

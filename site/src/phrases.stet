@@ -3,7 +3,7 @@ import ./bakers { Baker }
 import ./balance { Load, Place, Tilt }
 import ./hindsight { Doubt }
 import ./history { Reason }
-import ./inquiry { Inquiry, Verdict, is_settled, letters_of }
+import ./inquiry { Inquiry, Verdict, are_too_many, is_settled, letters_of }
 import ./last_weighing { can_be_told_apart, four_are_too_many, tells_apart }
 import ./strategy { sure_load }
 import ./words { Fault, Letter }
@@ -55,7 +55,7 @@ fn aim(inquiry: Inquiry) -> Str {
     result == send_each_apart
   }
 
-  prove if letters_of(inquiry.suspects).size > 3 {
+  prove if are_too_many(inquiry.suspects, 1) {
     not can_be_told_apart(inquiry.plea.words, inquiry.suspects)
   } by {
     four_are_too_many(inquiry.plea.words, inquiry.suspects)
@@ -63,7 +63,7 @@ fn aim(inquiry: Inquiry) -> Str {
 
   match inquiry.weighings_left() {
     0 => "With no weighings left, you will have to guess."
-    left if letters_of(inquiry.suspects).size > 3.pow(left) =>
+    left if are_too_many(inquiry.suspects, left) =>
       "That is too many for the weighings left, so we may need luck."
     1 if sure_load(inquiry.plea.words, inquiry.suspects, 1) is not none => send_each_apart
     1 => "I can’t see a sure way from here."

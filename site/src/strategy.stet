@@ -1,7 +1,7 @@
 // Finds weighings that are sure to catch the false letter. It sees the suspects, and never the
 // truth.
 import ./balance { Load, Place, Tilt, compare, empty_load, explaining, is_weighable, true_tilt }
-import ./inquiry { is_settled, letters_of }
+import ./inquiry { is_settled, letters_of, most_letters_for }
 import ./last_weighing { can_be_told_apart, last_load, tells_apart }
 import ./words { Flaw, weight }
 
@@ -110,9 +110,9 @@ data Split { load: Load, largest_group: Int, word_count: Int }
 // Returns loads for the few most even ways to split the suspects, each with as few words as will
 // do.
 fn promising_loads(words: [Text], suspects: [Flaw], weighings: Int) -> List<Load> {
-  // A weighing has three outcomes, which limits how many letters the later ones can tell apart.
-  // It also has to clear a letter, whatever the beam does.
-  most_letters = min(3.pow(weighings - 1), letters_of(suspects).size - 1)
+  // Whatever the beam does, a load has to clear a letter, and not leave too many for the later
+  // ones.
+  most_letters = min(most_letters_for(weighings - 1), letters_of(suspects).size - 1)
   choices = handfuls(words, suspects)
   var splits = Map<Int, Split>()
   for i, right in choices {

@@ -3,8 +3,8 @@ import ./balance { Load, Tilt, explaining }
 import ./game
 import ./inquiry { Inquiry, is_settled, letters_of }
 import ./phrases { advice, forecast_heading }
+import ./salim/strategy { sure_load }
 import ./slate { FaultMarks }
-import ./strategy { sure_load }
 import ./words { Flaw }
 
 pub view Apprentice(inquiry: Inquiry, edit load: Load) {

@@ -1,13 +1,13 @@
 // One try, as it's written in the casebook.
 import ./balance { Load, Place, Tilt, positions_on }
 import ./game
-import ./hindsight { Haste, Judgment, haste, judge }
 import ./history { PastTry }
 import ./inquiry { Plea, letters_of }
 import ./ledger { Strips }
 import ./phrases {
   doubt_phrase, past_tilt, reason_phrase, unspent_phrase, unseen_tilt, verdict_phrase,
 }
+import ./salim/hindsight { Haste, Judgment, haste, judge }
 import ./slate { FaultMarks }
 import ./words { Fault, Flaw, Letter }
 

@@ -1,11 +1,11 @@
 // The sentences in which the page reports on an inquiry.
 import ./bakers { Baker }
 import ./balance { Load, Place, Tilt }
-import ./hindsight { Doubt }
 import ./history { Reason }
 import ./inquiry { Inquiry, Verdict, are_too_many, is_settled, letters_of }
-import ./last_weighing { can_be_told_apart, four_are_too_many, tells_apart }
-import ./strategy { sure_load }
+import ./salim/hindsight { Doubt }
+import ./salim/last_weighing { can_be_told_apart, four_are_too_many, tells_apart }
+import ./salim/strategy { sure_load }
 import ./words { Fault, Letter }
 
 pub table tilt_phrase(tilt: Tilt) -> Str {

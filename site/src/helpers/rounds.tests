@@ -4,7 +4,7 @@ import ../balance { Load, Place, Tilt, empty_load, positions_on }
 import ../history { PastTry }
 import ../inquiry { Inquiry, is_settled }
 import ../round { Round, answer_at }
-import ../strategy { sure_load }
+import ../salim/strategy { sure_load }
 import ../words { Flaw, Letter, words_of }
 
 pub fn as_letters(text: Str) -> List<Letter> { text.bytes.filter_map(byte => Letter.of(byte)) }

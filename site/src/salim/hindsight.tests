@@ -1,8 +1,8 @@
-import ./bakers { Baker }
-import ./balance { Place }
-import ./helpers/rounds { arriving_at, count_caught, last_try, played }
-import ./inquiry { Inquiry }
-import ./round { Round, Visit }
+import ../bakers { Baker }
+import ../balance { Place }
+import ../helpers/rounds { arriving_at, count_caught, last_try, played }
+import ../inquiry { Inquiry }
+import ../round { Round, Visit }
 
 fn suspected(suspects: [Flaw]) -> Text {
   letters_of(suspects).map(letter => "{Char(letter)}").join("")

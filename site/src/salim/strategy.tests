@@ -1,7 +1,7 @@
-import ./bakers { Baker }
-import ./helpers/rounds { after_weighing, count_caught, load_at }
-import ./inquiry { Inquiry, Plea }
-import ./words { words_of }
+import ../bakers { Baker }
+import ../helpers/rounds { after_weighing, count_caught, load_at }
+import ../inquiry { Inquiry, Plea }
+import ../words { words_of }
 
 test "every plea is solved in its weighings without luck, whichever letter is false" {
   set_time_limit(120s)

@@ -1,7 +1,7 @@
 // The search for a last weighing, which misses none.
-import ./balance { Load, Place, Tilt, compare, is_weighable, true_tilt, true_weight }
-import ./inquiry { are_too_many, letters_of }
-import ./words { Flaw, Letter, letter_weight, weight }
+import ../balance { Load, Place, Tilt, compare, is_weighable, true_tilt, true_weight }
+import ../inquiry { are_too_many, letters_of }
+import ../words { Flaw, Letter, letter_weight, weight }
 
 // Whether no two of the suspects' letters could tilt the beam the same way.
 pub spec fn tells_apart(words: [Text], suspects: [Flaw], load: [Place]) -> Bool {

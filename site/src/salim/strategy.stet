@@ -1,9 +1,9 @@
 // Finds weighings that are sure to catch the false letter. It sees the suspects, and never the
 // truth.
-import ./balance { Load, Place, Tilt, compare, empty_load, explaining, is_weighable, true_tilt }
-import ./inquiry { is_settled, letters_of, most_letters_for }
+import ../balance { Load, Place, Tilt, compare, empty_load, explaining, is_weighable, true_tilt }
+import ../inquiry { is_settled, letters_of, most_letters_for }
+import ../words { Flaw, weight }
 import ./last_weighing { can_be_told_apart, last_load, tells_apart }
-import ./words { Flaw, weight }
 
 // Trying every load of a long plea would take hours. This many handfuls covers every load of up to
 // eight words, and those with one or two words to a pan for the longest plea.

@@ -1,10 +1,10 @@
 // What Salim makes of a try that's over. He judges each weighing by what was known before it.
-import ./balance { Load, Tilt, explaining }
-import ./history { PastTry }
-import ./inquiry { are_too_many, is_settled, letters_of }
+import ../balance { Load, Tilt, explaining }
+import ../history { PastTry }
+import ../inquiry { are_too_many, is_settled, letters_of }
+import ../words { Flaw }
 import ./last_weighing { can_be_told_apart }
 import ./strategy { is_solvable, needs_no_luck, sure_load }
-import ./words { Flaw }
 
 // A tilt that loses his way, with the suspects and weighings that it leaves.
 pub data Doubt { tilt: Tilt, suspects: List<Flaw>, remaining: Size, instead: Load? }

@@ -1,6 +1,6 @@
-import ./bakers { Baker }
-import ./balance { explaining }
-import ./inquiry { is_settled }
+import ../bakers { Baker }
+import ../balance { explaining }
+import ../inquiry { is_settled }
 import ./strategy { sure_load }
 
 // Whether any load at all leaves one letter or none, whatever the beam does.

@@ -1,9 +1,9 @@
-// Salim, who keeps the slate and offers advice. He knows only what the weighings have shown.
+// Draws Salim's help at a stall: his advice, his button and his forecast.
 import ./balance { Load, Tilt, explaining }
 import ./game
-import ./inquiry { Inquiry, is_settled, letters_of }
-import ./phrases { advice, forecast_heading }
-import ./salim/strategy { sure_load }
+import ./inquiry { Inquiry, letters_of }
+import ./salim/advice { advise, hint, offers_a_hint }
+import ./salim/wording { advice_phrase, forecast_heading, no_hint_phrase }
 import ./slate { FaultMarks }
 import ./words { Flaw }
 
@@ -11,10 +11,10 @@ pub view Apprentice(inquiry: Inquiry, edit load: Load) {
   var is_stumped = false
 
   // His advice may take a search, which shouldn't run again each time that a word is moved.
-  live said = advice(inquiry)
+  live said = advice_phrase(advise(inquiry))
 
   fn load_pans() {
-    match sure_load(inquiry.plea.words, inquiry.suspects, inquiry.weighings_left()) {
+    match hint(inquiry) {
       some(sure) => {
         @load = sure
         Window.scroll_into_view("scales")
@@ -35,13 +35,9 @@ pub view Apprentice(inquiry: Inquiry, edit load: Load) {
     </label>
     if game.has_apprentice {
       <p class="advice" role="status">
-        if @is_stumped {
-          "“I can’t see a sure way from here. We may need luck.”"
-        } else {
-          "“{@said}”"
-        }
+        if @is_stumped { "“{no_hint_phrase}”" } else { "“{@said}”" }
       </p>
-      if inquiry.weighings_left() > 0 and not is_settled(inquiry.suspects) {
+      if offers_a_hint(inquiry) {
         <button class="small" on.click={load_pans()}>"Let Salim load the pans"</button>
       }
     }

@@ -5,7 +5,7 @@ import ./bakers { Baker, speech }
 import ./entry { Entry }
 import ./game
 import ./history { Confession, Part }
-import ./phrases { unkept_note, verdict_phrase }
+import ./phrases { verdict_phrase }
 import ./portrait { Portrait }
 import ./scene { Scene }
 
@@ -94,6 +94,14 @@ view BakersPart(part: Part) {
     }
   </div>
   if part.confession is some(confession) { <Story confession={confession}/> }
+}
+
+fn unkept_note(tries: Int) -> Text {
+  match tries {
+    1 => "Try 1 came before the casebook, so its weighings weren’t kept."
+    2 => "Tries 1 and 2 came before the casebook, so their weighings weren’t kept."
+    else => "Tries 1 to {tries} came before the casebook, so their weighings weren’t kept."
+  }
 }
 
 view Story(confession: Confession) {

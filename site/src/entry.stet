@@ -1,13 +1,12 @@
 // One try, as it's written in the casebook.
 import ./balance { Load, Place, Tilt, positions_on }
 import ./game
-import ./history { PastTry }
+import ./history { PastTry, Reason }
 import ./inquiry { Plea, letters_of }
 import ./ledger { Strips }
-import ./phrases {
-  doubt_phrase, past_tilt, reason_phrase, unspent_phrase, unseen_tilt, verdict_phrase,
-}
+import ./phrases { verdict_phrase }
 import ./salim/hindsight { Haste, Judgment, haste, judge }
+import ./salim/wording { haste_phrase, judgment_phrase }
 import ./slate { FaultMarks }
 import ./words { Fault, Flaw, Letter }
 
@@ -74,38 +73,47 @@ pub view Entry(past: PastTry, known_fault: Fault?, is_last: Bool) {
         "A pan that held {Char(past.false_letter)} will show its weight once this baker is caught."
       </small>
     }
-    if game.has_apprentice and @hasty is some(Haste { unspent, instead }) {
+    if game.has_apprentice and @hasty is some(hasty) {
       <div class="remark">
-        <p>"Salim: " <i>"“{unspent_phrase(unspent)}”"</i></p>
-        if instead is some(load) { <Instead words={past.plea.words} load={load}/> }
+        <p>"Salim: " <i>"“{haste_phrase(hasty)}”"</i></p>
+        if hasty.instead is some(load) { <Instead words={past.plea.words} load={load}/> }
       </div>
     }
   </article>
 }
 
+table past_tilt(tilt: Tilt) -> Str {
+  :left  => "The left pan sank"
+  :level => "The beam stayed level"
+  :right => "The right pan sank"
+}
+
+fn reason_phrase(named: Letter, reason: Reason) -> Text {
+  match reason {
+    :shown_by_apology => "The apology just before had shown {Char(named)}."
+    :cleared_by(number) => "Weighing {number} had cleared {Char(named)}."
+    :still_suspected => "{Char(named)} could still have been false."
+    :never_said => "The plea has no {Char(named)}."
+  }
+}
+
 view Remark(past: PastTry, came: Tilt, judgment: Judgment?) {
   <div class="remark" class.doubtful={judgment is some(:doubtful(_))}>
-    match judgment {
-      none => <p class="muted">"Salim is thinking it over…"</p>
-      some(:sure) => <p>
-        "Salim: " <i>"“" <strong>"Sure."</strong> " No tilt would have left it to luck.”"</i>
+    if judgment is some(made) {
+      said = judgment_phrase(made, came)
+      <p>
+        "Salim: "
+        <i>
+          "“" <strong>{said.first_word}</strong> {said.before_list}
+          <Letters plea={past.plea} suspects={said.listed}/>
+          "{said.ending}”"
+        </i>
       </p>
-      some(:doubtful(doubt)) => {
-        <p>
-          "Salim: "
-          <i>
-            "“" <strong>"Doubtful."</strong>
-            if doubt.tilt == came {
-              " It left {letters_of(doubt.suspects).size} letters"
-            } else {
-              " {unseen_tilt(doubt.tilt)}, it would have left "
-              <Letters plea={past.plea} suspects={doubt.suspects}/>
-            }
-            "{doubt_phrase(doubt)}”"
-          </i>
-        </p>
-        if doubt.instead is some(load) { <Instead words={past.plea.words} load={load}/> }
+      if made is :doubtful(doubt) and doubt.instead is some(load) {
+        <Instead words={past.plea.words} load={load}/>
       }
+    } else {
+      <p class="muted">"Salim is thinking it over…"</p>
     }
   </div>
 }

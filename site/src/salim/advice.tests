@@ -1,10 +1,16 @@
-import ./inquiry { Plea }
+import ../balance { Place }
+import ../inquiry { Plea }
+import ../words { Fault }
+import ./wording { advice_phrase }
+
+// These tests go by his words, so they cover the wording of each decision too.
+fn advice_on(inquiry: Inquiry) -> Text { advice_phrase(advise(inquiry)) }
 
 test "Salim speaks of luck just when the beam hasn't enough ways to tell the letters apart" {
   for weighings, ways in [1, 3, 9, 27, 81, 243] {
     for letters in 1..=26 {
       word = "ABCDEFGHIJKLMNOPQRSTUVWXYZ"[..letters]
-      said = advice(Inquiry(Plea {
+      said = advice_on(Inquiry(Plea {
         words: [word],
         faults: [:hollow, :heavy],
         allowed_weighings: weighings,
@@ -21,7 +27,7 @@ test "with weighings to spare, Salim asks for as many groups as the letters can 
   for weighings in 2..=5 {
     for letters in 2..=min(26, 3.pow(weighings)) {
       word = "ABCDEFGHIJKLMNOPQRSTUVWXYZ"[..letters]
-      said = advice(Inquiry(Plea { words: [word], faults, allowed_weighings: weighings }))
+      said = advice_on(Inquiry(Plea { words: [word], faults, allowed_weighings: weighings }))
       asked = if letters >= 3 {
         "split them three ways, as evenly as you can"
       } else {
@@ -55,5 +61,5 @@ test "Salim asks for a last weighing just when his button would load one" (
     "I can’t see a sure way from here."
   }
 
-  expect advice(inquiry) == "{letters} letters could still be false. {expected}"
+  expect advice_on(inquiry) == "{letters} letters could still be false. {expected}"
 }

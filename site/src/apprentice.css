@@ -1,5 +1,5 @@
 .apprentice { display: grid; gap: 0.45rem; justify-items: start }
-.apprentice label { font-weight: 400 }
+label { font-weight: 400 }
 .advice { color: #ecd3a0; font-style: italic; line-height: 1.3 }
 
 .forecast { display: grid; grid-template-columns: repeat(3, 1fr); gap: 0.4rem; margin: 0.6rem 0 0 }

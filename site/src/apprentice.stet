@@ -1,4 +1,4 @@
-// Draws Salim's help at a stall: his advice, his button and his forecast.
+// Draws Salim's help: his switch, his advice, his button and his forecast.
 import ./balance { Load, Tilt, explaining }
 import ./game
 import ./inquiry { Inquiry, letters_of }
@@ -24,15 +24,7 @@ pub view Apprentice(inquiry: Inquiry, edit load: Load) {
   }
 
   <section class="apprentice" aria-label="Your apprentice">
-    <label>
-      <input
-        type="checkbox"
-        role="switch"
-        checked={game.has_apprentice}
-        on.change={game.set_apprentice(checked)}
-      />
-      "Salim, your apprentice, helps"
-    </label>
+    <ApprenticeSwitch label="Salim, your apprentice, helps"/>
     if game.has_apprentice {
       <p class="advice" role="status">
         if @is_stumped { "“{no_hint_phrase}”" } else { "“{@said}”" }
@@ -42,6 +34,18 @@ pub view Apprentice(inquiry: Inquiry, edit load: Load) {
       }
     }
   </section>
+}
+
+pub view ApprenticeSwitch(label: Str) {
+  <label>
+    <input
+      type="checkbox"
+      role="switch"
+      checked={game.has_apprentice}
+      on.change={game.set_apprentice(checked)}
+    />
+    {label}
+  </label>
 }
 
 // Shows which suspects each tilt would leave, before a weighing is spent, and afterward

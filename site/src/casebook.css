@@ -16,7 +16,7 @@
 
 .cover { display: flex; gap: 0.75rem; align-items: center; margin: 0; padding: 0.8rem 1.5rem }
 .cover h2 { flex: 1; margin: 0; color: var(--brass); white-space: nowrap }
-.cover label { font-weight: 400; white-space: nowrap }
+.cover :global(label) { white-space: nowrap }
 
 .thumbs { flex: none; gap: 0.2rem; margin: 0; padding: 0 1rem; border: 0; box-shadow: none }
 
@@ -68,7 +68,7 @@
   .casebook:has(.leaf) { width: 100%; height: 100dvh; max-height: none; border: 0; border-radius: 0 }
   .cover { gap: 0.25rem 0.6rem; padding: 0.5rem 0.7rem }
   .cover h2 { font-size: 1.15rem }
-  .cover label { font-size: 0.88rem }
+  .cover :global(label) { font-size: 0.88rem }
   .thumbs { padding: 0 0.3rem }
   .thumbs :global([role="tab"]) { flex-basis: 3.4rem }
   .thumbs :global(.portrait) { width: 2.1rem; max-width: 100% }

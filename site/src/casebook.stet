@@ -1,6 +1,7 @@
 // The casebook, which has a part for each baker at whose stall a letter has been named.
 import widgets/dialog { Dialog }
 import widgets/tabs
+import ./apprentice { ApprenticeSwitch }
 import ./bakers { Baker, speech }
 import ./entry { Entry }
 import ./game
@@ -38,15 +39,7 @@ pub view Casebook(scene: Scene, bookmark: Bookmark, on.close) {
     <header class="cover">
       <h2 tabindex="-1" autofocus>"Casebook"</h2>
       if @selected is not none {
-        <label>
-          <input
-            type="checkbox"
-            role="switch"
-            checked={game.has_apprentice}
-            on.change={game.set_apprentice(checked)}
-          />
-          "Salim helps"
-        </label>
+        <ApprenticeSwitch label="Salim helps"/>
       }
       <button class="small" on.click={on.close()}>"Close"</button>
     </header>

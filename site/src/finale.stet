@@ -2,10 +2,10 @@
 import ./bakers { Baker }
 import ./city_window { CityWindow }
 import ./game
-import ./onward { Onward }
 import ./portrait { Portrait }
 import ./round { Catch }
 import ./scene { Scene }
+import ./single_click { SingleClickButton }
 
 pub view Finale(scene: Scene, on.read: Baker) {
   <main class="spread">
@@ -21,19 +21,22 @@ pub view Finale(scene: Scene, on.read: Baker) {
       <ol class="bakers">
         for i, caught in scene.catches key i {
           <li>
-            // Like Onward, this ignores the second half of a double click.
-            <button class="plain" on.click={if event.click_count < 2 { on.read(Baker.all[i]) }}>
+            <SingleClickButton class="plain" on.press={on.read(Baker.all[i])}>
               <Portrait baker={Baker.all[i]}/>
               <b class.lucky={not caught.is_certain}>"{Char(caught.letter)}"</b>
               {Baker.all[i].called}
               if not caught.is_certain { <small>"lucky"</small> }
-            </button>
+            </SingleClickButton>
           </li>
         }
       </ol>
       <small class="muted">"Choose a baker to read their part of the casebook."</small>
       <p class="summary">{summary(scene.catches)}</p>
-      <div><Onward on.press={game.ask_to_leave()}>"Walk another morning"</Onward></div>
+      <div>
+        <SingleClickButton class="primary" on.press={game.ask_to_leave()}>
+          "Walk another morning"
+        </SingleClickButton>
+      </div>
     </div>
   </main>
 }

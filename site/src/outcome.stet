@@ -3,10 +3,10 @@ import ./bakers { Baker }
 import ./city_window { CityWindow }
 import ./game
 import ./inquiry { Finding }
-import ./onward { LookBack, Onward }
 import ./phrases { verdict_phrase }
 import ./portrait { Portrait }
 import ./scene { Scene }
+import ./single_click { SingleClickButton }
 
 pub view Outcome(scene: Scene, baker: Baker, finding: Finding, on.look_back) {
   live is_caught = finding.verdict != :mistaken
@@ -20,7 +20,7 @@ pub view Outcome(scene: Scene, baker: Baker, finding: Finding, on.look_back) {
         <Apology baker={baker} finding={finding}/>
       }
       <div class="row">
-        <Onward on.press={game.move_on()}>
+        <SingleClickButton class="primary" on.press={game.move_on()}>
           if not @is_caught {
             "Hear the plea again"
           } else if Baker.all.last() == baker {
@@ -28,8 +28,8 @@ pub view Outcome(scene: Scene, baker: Baker, finding: Finding, on.look_back) {
           } else {
             "Walk on"
           }
-        </Onward>
-        <LookBack on.press={on.look_back()}/>
+        </SingleClickButton>
+        <SingleClickButton on.press={on.look_back()}>"Look back"</SingleClickButton>
       </div>
     </div>
   </main>

@@ -152,7 +152,7 @@ test "the second half of a slow double click doesn't skip a story" {
   tab = begin_morning_one()
   name(tab, "C")
 
-  // By now only Onward's own guard stands in the way. A click's detail is its count.
+  // By now only the button's own guard stands in the way. A click's detail is its count.
   wait(1s)
   tab.fire_event(each("Walk on", "Look back"), "click", detail: each("2", "3"))
   expect tab.is_visible("The C is hollow.") and tab.count(css("dialog")) == 0

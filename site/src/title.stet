@@ -1,4 +1,5 @@
 // The first screen.
+import ./apprentice { ApprenticeSwitch }
 import ./city_window { CityWindow }
 import ./game { Morning }
 import ./glass { Glass }
@@ -24,15 +25,7 @@ pub view Title() {
         "Set word against word, watch the beam, and name it."
       </p>
       <form class="setting-out" on.submit={game.begin(@morning)}>
-        <label>
-          <input
-            type="checkbox"
-            role="switch"
-            checked={game.has_apprentice}
-            on.change={game.set_apprentice(checked)}
-          />
-          "Bring Salim, your apprentice, to keep track of the letters"
-        </label>
+        <ApprenticeSwitch label="Bring Salim, your apprentice, to keep track of the letters"/>
         <div class="row">
           <button class="primary">"Begin the round"</button>
           <label class="morning">

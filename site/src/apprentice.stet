@@ -63,7 +63,7 @@ pub view Forecast(inquiry: Inquiry, load: Load) {
           if is_shown {
             <Suspects
               flaws={explaining(inquiry.plea.words, inquiry.suspects, load, seen)}
-              shows_faults={inquiry.plea.faults.size > 1}
+              shows_marks={inquiry.plea.may_be_either_way()}
             />
           }
         </dd>
@@ -72,11 +72,11 @@ pub view Forecast(inquiry: Inquiry, load: Load) {
   </dl>
 }
 
-view Suspects(flaws: [Flaw], shows_faults: Bool) {
+view Suspects(flaws: [Flaw], shows_marks: Bool) {
   if flaws.is_empty() { <i class="muted">"none"</i> }
   for letter in letters_of(flaws) {
     <b>
-      "{Char(letter)}" if shows_faults { <FaultMarks letter={letter} suspects={flaws}/> }
+      "{Char(letter)}" if shows_marks { <FaultMarks letter={letter} suspects={flaws}/> }
     </b>
   }
 }

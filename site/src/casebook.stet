@@ -9,6 +9,7 @@ import ./history { Confession, Part }
 import ./phrases { verdict_phrase }
 import ./portrait { Portrait }
 import ./scene { Scene }
+import ./slate { key_to_marks }
 
 // Where the casebook opens.
 pub type Bookmark = last_part | last_try | part_of(Baker)
@@ -76,8 +77,8 @@ view BakersPart(part: Part) {
     <h3>{part.baker.called}</h3>
     <p class="eyebrow">{part.baker.story().trade}</p>
     <p class="plea">"“{speech(part.baker)}”"</p>
-    if part.baker.plea().faults.size > 1 and not part.tries.is_empty() {
-      <small class="muted">"On the slate: ○ may be hollow · ● may be heavy"</small>
+    if part.baker.plea().may_be_either_way() and not part.tries.is_empty() {
+      <small class="muted">"On the slate: {key_to_marks}"</small>
     }
   </header>
   if part.unkept > 0 { <p class="unkept">{unkept_note(part.unkept)}</p> }

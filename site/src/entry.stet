@@ -184,7 +184,7 @@ view Letters(plea: Plea, suspects: [Flaw]) {
     }
     <b>
       "{Char(letter)}"
-      if plea.faults.size > 1 { <FaultMarks letter={letter} suspects={suspects}/> }
+      if plea.may_be_either_way() { <FaultMarks letter={letter} suspects={suspects}/> }
     </b>
   }
 }

@@ -14,6 +14,9 @@ pub type Refusal = none_left | wrong_words | empty_pan | already_weighed
 // A right answer is `certain` if the weighings left no other letter, and `lucky` if they did.
 pub type Verdict = certain | lucky | mistaken
 
+// Whether the inspector has to allow for both a hollow letter and a heavy one.
+pub fn Plea.may_be_either_way(self) -> Bool { @faults.size > 1 }
+
 // Every flaw that the inspector has to allow for before the first weighing.
 pub fn Plea.suspects(self) -> List<Flaw> {
   claim every flaw: Flaw {
@@ -192,6 +195,8 @@ pub fn Inquiry.weigh(edit self, load: [Place], truth: Flaw) {
 }
 
 pub data Finding { named: Letter, truth: Flaw, verdict: Verdict }
+
+pub fn Finding.is_catch(self) -> Bool { @verdict != :mistaken }
 
 pub fn Inquiry.name(self, letter: Letter, truth: Flaw) -> Finding {
   proved require @suspects.has(truth)

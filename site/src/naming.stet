@@ -30,7 +30,7 @@ pub view Naming(inquiry: Inquiry, cleared: [Letter]) {
 fn accuse(letter: Letter) {
   game.name(letter)
   scene = game.scene else return
-  if scene.caught.size > scene.catches.size { sound.kindle(scene.caught.size) }
+  if scene.finding is some(finding) and finding.is_catch() { sound.kindle(scene.caught.size) }
 }
 
 view Choice(letters: [Letter], cleared: [Letter], first_choice: Letter?, on.close) {

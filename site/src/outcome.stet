@@ -9,7 +9,7 @@ import ./scene { Scene }
 import ./single_click { SingleClickButton }
 
 pub view Outcome(scene: Scene, baker: Baker, finding: Finding, on.look_back) {
-  live is_caught = finding.verdict != :mistaken
+  live is_caught = finding.is_catch()
 
   <main class="spread">
     <CityWindow caught={scene.caught} is_kindling={@is_caught}/>
@@ -56,7 +56,11 @@ view Confession(baker: Baker, finding: Finding) {
 }
 
 view Apology(baker: Baker, finding: Finding) {
-  <Heading baker={baker} above="A mistake" title="The {Char(finding.named)} is true."/>
+  <Heading
+    baker={baker}
+    above={verdict_phrase(finding.verdict)}
+    title="The {Char(finding.named)} is true."
+  />
   <p>
     "{baker.called} waits while you try it again, and is kind enough to say nothing. "
     "The false letter was {Char(finding.truth.letter)}."

@@ -5,7 +5,7 @@ import ./phrases { what_to_find }
 import ./words { Flaw, Letter, letters_in }
 
 pub view Slate(inquiry: Inquiry, cleared: [Letter]) {
-  live shows_faults = game.has_apprentice and inquiry.plea.faults.size > 1
+  live shows_marks = game.has_apprentice and inquiry.plea.may_be_either_way()
 
   <section class="slate" aria-label="The slate">
     <p>{what_to_find(inquiry.plea.faults)}</p>
@@ -19,17 +19,20 @@ pub view Slate(inquiry: Inquiry, cleared: [Letter]) {
           on.click={game.toggle_crossed_out(letter)}
         >
           <b>"{Char(letter)}"</b>
-          if @shows_faults {
+          if @shows_marks {
             <FaultMarks letter={letter} suspects={inquiry.suspects}/>
           }
         </button>
       }
     </div>
-    if @shows_faults { <small>"○ may be hollow · ● may be heavy"</small> }
+    if @shows_marks { <small>{key_to_marks}</small> }
     if not game.has_apprentice { <small>"Tap a letter to cross it out."</small> }
   </section>
 }
 
+pub const key_to_marks = "○ may be hollow · ● may be heavy"
+
+// A letter's marks, which say in which ways it could still be false.
 pub view FaultMarks(letter: Letter, suspects: [Flaw]) {
   <span class="marks">
     if suspects.has(Flaw { letter, fault: :hollow }) {

@@ -94,7 +94,7 @@ pub fn Round.move_on(edit self) {
   finding = @finding() else return
   kept = @named_try() else return
   weighings = @visit.earlier_weighings + @visit.loads.size
-  if finding.verdict == :mistaken {
+  if not finding.is_catch() {
     @visit = Visit { apologies: @visit.apologies + 1, earlier_weighings: weighings }
     @tries.push(kept)
     return

@@ -72,7 +72,7 @@ fn Round.finding(self) -> Finding? {
 fn Round.has_caught_here(self) -> Bool {
   claim result == (@finding() is some(found) and found.named == found.truth.letter)
 
-  @finding() is some(finding) and finding.verdict != :mistaken
+  @finding() is some(finding) and finding.is_catch()
 }
 
 // The letters that light the window, one to a pane.

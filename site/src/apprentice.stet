@@ -49,7 +49,7 @@ pub view ApprenticeSwitch(label: Str) {
 }
 
 // Shows which suspects each tilt would leave, before a weighing is spent, and afterward
-// marks the one that came true.
+// picks out the one that came true.
 pub view Forecast(inquiry: Inquiry, load: Load) {
   live can_weigh = inquiry.refusal(load) is none
   live reading = inquiry.reading(load)

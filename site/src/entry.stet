@@ -151,7 +151,8 @@ view Pans(words: [Text], load: Load, tilt: Tilt?, pan: view(Place)) {
   </div>
 }
 
-// The mark is there to explain the weight, so a pan has it only if it has a weight.
+// The box round the false letter is there to explain the weight, so a pan has it only if it has a
+// weight.
 view Pan(
   words: [Text],
   load: Load,
@@ -163,7 +164,7 @@ view Pan(
     <Strips
       words={words}
       positions={positions_on(load, side)}
-      marked={if weight is none { none } else { false_letter }}
+      boxed={if weight is none { none } else { false_letter }}
     />
   </div>
   if weight is some(total) {

@@ -11,13 +11,13 @@ fn weights(tab: BrowserTab) -> List<Int> {
   read(tab, ".weight").map(text => text.cut_last(' ').1?.to_int() else panic("it's a number"))
 }
 
-// Expects marks in just these strips, and on just these letters.
-fn expect_marks(tab: BrowserTab, strips: Str, letters: Str) {
-  expect spelled(tab, ".glass:has(.marked)").join(" ") == strips
-  expect spelled(tab, ".marked").join("") == letters
+// Expects boxes in just these strips, and round just these letters.
+fn expect_boxes(tab: BrowserTab, strips: Str, letters: Str) {
+  expect spelled(tab, ".glass:has(.boxed)").join(" ") == strips
+  expect spelled(tab, ".boxed").join("") == letters
 }
 
-test "each pan's weight follows its strips, and the false letter is marked" {
+test "each pan's weight follows its strips, and the false letter is boxed" {
   set_time_limit(120s)
   tab = open_round(arriving_at(:dawud))
   weigh(tab, "sit", "eat")
@@ -28,10 +28,10 @@ test "each pan's weight follows its strips, and the false letter is marked" {
     "S I T The left pan weighed 2 E A T The right pan weighed 3",
     "E A T The left pan weighed 3 R E S T The right pan weighed 4",
   ]
-  expect_marks(tab, "SIT", "I")
+  expect_boxes(tab, "SIT", "I")
 }
 
-test "Salim's load has no weights or marks, and the paid ones stay when he's off" {
+test "Salim's load has no weights or boxes, and the paid ones stay when he's off" {
   set_time_limit(120s)
   tab = open_round(played(arriving_at(:zaynab), ["is against she", "mind against well"], 'E'))
   tab.click("Look back")
@@ -39,7 +39,7 @@ test "Salim's load has no weights or marks, and the paid ones stay when he's off
   expect spelled(tab, ".instead .glass").has("MOTHER")
   for _ in 0..2 {
     expect weights(tab) == [2, 2, 4, 3]
-    expect_marks(tab, "SHE WELL", "EE")
+    expect_boxes(tab, "SHE WELL", "EE")
     tab.click("Salim helps")
   }
 }
@@ -49,7 +49,7 @@ test "each try is weighed by its own false letter, and reads the same after a re
   tab = open_round(played(arriving_at(:dawud), ["here against eat", "here against rest"], 'A'))
   tab.click("Look back")
   expect weights(tab) == [4, 3, 4, 4]
-  expect_marks(tab, "", "")
+  expect_boxes(tab, "", "")
   expect remarks(tab) == [
     "Doubtful. It left 4 letters, too many for 1 weighing.",
     "Doubtful. It left 2 letters, too many with no weighings left.",
@@ -70,12 +70,12 @@ test "each try is weighed by its own false letter, and reads the same after a re
 
     tab.click("Casebook")
     expect weights(tab) == [4, 3, 4, 4, 3, 4] and read(tab, ".entry > small").is_empty()
-    expect_marks(tab, "HERE", "H")
-    expect spelled(tab, ".entry:has(#try-2) .marked") == ["H"]
+    expect_boxes(tab, "HERE", "H")
+    expect spelled(tab, ".entry:has(#try-2) .boxed") == ["H"]
   }
 }
 
-test "the false letter counts, and is marked, each time that it's on a pan" {
+test "the false letter counts, and is boxed, each time that it's on a pan" {
   set_time_limit(120s)
   at_maryams = played(arriving_at(:maryam), ["the the against river"], 'E')
   at_umm_khalils = played(arriving_at(:umm_khalil), ["no against go", "no one against short"], 'N')
@@ -87,7 +87,7 @@ test "the false letter counts, and is marked, each time that it's on a pan" {
   tab = open_round(round)
   tab.click("Look back")
   expect weights(tab).map(weight => "{weight}").join(" ") == expected
-  expect_marks(tab, strips, letters)
+  expect_boxes(tab, strips, letters)
 }
 
 test "a pan with nothing but a hollow letter weighs 0" {
@@ -96,22 +96,22 @@ test "a pan with nothing but a hollow letter weighs 0" {
   tab = open_round(played(arriving_at(:zaynab, seed: seed), ["I against stall"], 'A'))
   tab.click("Look back")
   expect weights(tab) == [0, 5]
-  expect_marks(tab, "I", "I")
+  expect_boxes(tab, "I", "I")
 }
 
-test "nothing has a weight or a mark until a letter is named" {
+test "nothing has a weight or a box until a letter is named" {
   set_time_limit(120s)
   tab = begin_morning_one()
   weigh(tab, "father", "never")
   weighs_the_c = each(false, true)
   if weighs_the_c { weigh(tab, "come", "see") }
   tab.click("Casebook")
-  expect tab.count(css(".entry, .weight, .marked")) == 0
+  expect tab.count(css(".entry, .weight, .boxed")) == 0
   tab.click("Close")
   name(tab, "C")
   tab.click("Look back")
   expect weights(tab) == if weighs_the_c { [6, 5, 3, 3] } else { [6, 5] }
-  if weighs_the_c { expect_marks(tab, "COME", "C") } else { expect_marks(tab, "", "") }
+  if weighs_the_c { expect_boxes(tab, "COME", "C") } else { expect_boxes(tab, "", "") }
 }
 
 // The page wrote this before it showed weights. Its last try weighed "stranger" against "these
@@ -137,7 +137,7 @@ test "a try that was already saved has its weights" {
   tab.reload()
   tab.click("Casebook")
   expect read(tab, "h3") == ["Farrukh"] and weights(tab) == [6, 7, 3, 4]
-  expect_marks(tab, "STRANGER ARE HERE", "RRRR")
+  expect_boxes(tab, "STRANGER ARE HERE", "RRRR")
 }
 
 test "a pan that would tell which way the letter is false is bare until the catch" {
@@ -151,7 +151,7 @@ test "a pan that would tell which way the letter is false is bare until the catc
   tab = open_round(round)
   tab.click("Look back")
   expect read(tab, ".weight") == ["The right pan weighed {right}"]
-  expect_marks(tab, "", "")
+  expect_boxes(tab, "", "")
   expect read(tab, ".entry > small")
     == ["A pan that held {letter} will show its weight once this baker is caught."]
 
@@ -159,5 +159,5 @@ test "a pan that would tell which way the letter is false is bare until the catc
   round.move_on()
   save(tab, played(round, [], answer_at(1, baker, apologies: 1)))
   expect weights(tab) == [left, right] and read(tab, ".entry > small").is_empty()
-  expect_marks(tab, strip, letter)
+  expect_boxes(tab, strip, letter)
 }

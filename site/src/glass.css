@@ -29,7 +29,7 @@
 }
 
 /* The false letter is boxed and underlined, so that it doesn't take an eye for color. */
-.cell.marked {
+.cell.boxed {
   background: #fff;
   outline: 1px solid #fff;
   outline-offset: 1px;

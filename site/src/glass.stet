@@ -7,7 +7,7 @@ pub data Grip { position: Int, press: PointerEvent }
 const hues = [80, 200, 15, 155, 300, 50, 250, 340, 125]
 
 // A strip keeps the color of its position in the plea, wherever it's drawn.
-pub view Glass(word: Str, position: Int, cleared: [Letter] = [], marked: Letter? = none) {
+pub view Glass(word: Str, position: Int, cleared: [Letter] = [], boxed: Letter? = none) {
   <span
     class="glass"
     role="img"
@@ -18,7 +18,7 @@ pub view Glass(word: Str, position: Int, cleared: [Letter] = [], marked: Letter?
       <span
         class="cell"
         class.cleared={cleared.any(other => Char(other) == letter)}
-        class.marked={marked is some(other) and Char(other) == letter}
+        class.boxed={boxed is some(other) and Char(other) == letter}
       >
         "{letter}"
       </span>

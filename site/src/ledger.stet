@@ -26,8 +26,8 @@ pub view Ledger(inquiry: Inquiry) {
   </section>
 }
 
-pub view Strips(words: [Text], positions: [Int], marked: Letter? = none) {
+pub view Strips(words: [Text], positions: [Int], boxed: Letter? = none) {
   for at in positions {
-    <Glass word={words[at]} position={at} marked={marked}/>
+    <Glass word={words[at]} position={at} boxed={boxed}/>
   }
 }

@@ -1,11 +1,14 @@
 # Weigh the Baker's Words
 
-A puzzle page. On his last round of old Baghdad's market, an inspector hears seven bakers' excuses,
-and their words drop onto the counter as strips of glass. At each stall one letter is false. Weigh
-word against word, name the letter, and light a pane in the window of the waking city.
+This is a puzzle that you play in a browser. On his last round of old Baghdad's market, an inspector
+hears seven bakers' pleas, and their words drop onto the counter as strips of glass. At each stall,
+one letter has a false weight. You weigh word against word, name the letter, and light a pane in the
+window of the waking city.
 
-It's HTML and SVG, written in Stet. Stet's pages are experimental, and this one has been tried only
-in Chromium.
+## Starting it
+
+The page is HTML and SVG, written in Stet, whose pages are experimental. Run the first of these
+commands, and open the address that it prints.
 
     stet run --watch      # serves the page
     stet test --scripts   # runs the tests, some of which need Chromium
@@ -15,205 +18,187 @@ in Chromium.
 ## How to play
 
 Tap a word once for the left pan, twice for the right, and a third time to put it back. You can also
-drag it, or use the keys ←, → and ↓. Press **Weigh** and watch the beam. When you know the letter,
-press **Name the false letter**.
+drag it, or use the keys ←, → and ↓. Press **Weigh** and watch the beam. Salim, your apprentice,
+crosses cleared letters off the slate, shows what each tilt would mean, and loads the pans if you
+ask. For a harder game, switch him off and keep the slate yourself.
 
-Salim, your apprentice, crosses out the letters that are cleared, shows what each tilt would mean,
-and loads the pans if you ask. For a harder game, switch him off and keep the slate yourself. The
-round is saved in the browser as you go. A morning's number is its seed, so friends can share one.
+To try it, type 1 as the morning's number and press **Begin the round**. Yusuf says, "My father left
+me these weights, and I have never had a complaint. I polish them every night. Come, see how they
+shine." One of his letters is hollow, and weighs nothing. You have five weighings, and need three.
+Press **Clear the pans** between them.
 
-**Casebook** shows every try of the morning, what its pans really weighed, and the stories of the
-bakers who are caught. **Look back** opens it at the try that has just ended, and on the last screen
-each baker opens their part.
+1. Put "father" on the left and "never" on the right. The left pan sinks, as six letters against
+   five should, which clears A, F, H and T.
+2. Weigh "they" against "come". The left pan sinks, though each has four letters. So the hollow one
+   is in "come" and not in "they", and must be C, M or O.
+3. Weigh "how" against "my" and "a" together. A hollow O would lighten the left pan, and a hollow M
+   the right. The beam stays level, which leaves C.
+
+Press **Name the false letter**, choose C, and press **Name C**. The page says "Proved by the
+balance", and you hear Yusuf's story. **Look back** opens the casebook at this try, and **Walk on**
+leads to the next stall.
 
 ## The rules and their limits
 
+### Letters and weighings
+
 - A true letter weighs one. The false letter is one that the baker said, and is either hollow and
-  weighs nothing, or heavy and weighs two. The brief gives no amounts. These are large so that
-  "father" against "never," six letters against five, can teach you something.
-- Only the last baker's letter is heavy. At her stall and one before it, you aren't told which way
-  the letter is false, so the page keeps her secret without lying.
-- A pan takes any number of the baker's words, and each pan needs one. A stall allows two to five
-  weighings. Farrukh has four, one to spare, since his is the first stall where the letter may be
-  false either way.
-- A repeat is free. That's a load of words which this try has already weighed against each other, on
-  either side, with either strip of a twice-said word. How many times a word is on a pan matters. A
-  repeat shows its tilt at once, for the pans as they stand, even with no weighings left. It can't
-  be paid for, and adds nothing to the ledger or the totals. Every other load costs a weighing,
-  however little it can teach.
-- A saved try that paid for a repeat gets that weighing back. A try is over once a letter is named,
-  and then it keeps its count.
-- With two or more weighings left, Salim asks for words that tell two letters apart, or that split
-  more letters three ways, unless they're too many.
-- With one weighing left, Salim asks for one that sends each letter a different way only when his
-  button would load it. Otherwise he says that he can't see a sure way, or, of more than three
-  letters, that they're too many.
-- With one weighing left, Salim finds a sure load whenever there is one, however many words it takes.
-  With more left, his search is short, so he may miss a sure way, and doubt a weighing that left one.
-- When you name a letter, those that are crossed out are dimmed, and a screen reader hears "crossed
-  out" with just those. With Salim off, they're only your own cross-outs. They can still be chosen.
-- A right guess lights the pane too, but is called lucky. A wrong letter costs an apology, and the
-  stall begins again with a different false letter. The apology shows the old one, which counts as
-  cleared for that next try.
-- Each try at a stall takes the next letter of one shuffle, so its letters keep coming round in one
-  order. Enough mistakes let a player work out the next, as six do at Dawud's, and that's allowed.
-- Until a letter is named, the page depends on the false letter only through the tilts that were
-  paid for. The morning's number is the exception, since it's the seed.
-- A morning that's left blank is drawn at random, from 1 to 99999.
-- A morning's number may spoil it. Starting the same morning over gives the same letters, and
-  whoever copies the shuffle can work them out. An edited save is believed, and a damaged one leads
-  to the first screen without a notice.
-- From 320 px wide, with text of up to 24 px, no screen is cut off or scrolls sideways. Text keeps the
-  reader's size. Where there's no room, strips shrink, and the casebook's beam goes under its pans.
-- Tabs share one round. If a tab has missed another's move, its next move only brings it up to date.
-- **Start over** and **Walk another morning** both ask first, and say that this morning's casebook
-  will be erased. Declining changes nothing, and nor does accepting if another tab has changed the
-  round since the question was asked.
+  weighs nothing, or heavy and weighs two. The amounts are large so that words of different lengths
+  are worth comparing.
+- Only the last baker, Umm Khalil, has a heavy letter. At her stall and at Farrukh's, you aren't told
+  which way the letter is false, so the page keeps her secret without lying. There the slate marks a
+  letter ○ if it may be hollow, and ● if it may be heavy.
+- A stall allows two to five weighings, which are enough to be sure. Farrukh's has four, one to
+  spare, since it's the first where the letter may be false either way.
+- A load is what you put on the pans. Each pan needs a word, and takes any number.
+- Every load costs a weighing, however little it can teach, unless it's a repeat. A repeat sets the
+  same words against each other as earlier in this try, each as many times, on either side and with
+  either strip of a twice-said word. It shows its tilt at once, for the pans as they stand, even with
+  no weighings left. It adds nothing to the ledger of weighings or to the totals.
+
+### Naming a letter
+
+- Naming a letter ends a try, and can't be taken back. The right one lights a pane. It's called
+  proved if no other letter was left, and otherwise lucky.
+- A wrong letter costs an apology, which shows the false one. The stall begins again with an empty
+  ledger and a different false letter, and the one that was shown counts as cleared for that try.
+  The last screen counts every try's weighings and apologies.
+- When you choose, crossed-out letters are dimmed, and a screen reader hears "crossed out" with just
+  those. They can still be chosen. With Salim off, they're only your own cross-outs.
+
+### Mornings and the secret
+
+- A morning's number, from 1 to 99999, picks its letters, so friends can share one. If you leave it
+  blank, it's drawn at random.
+- Until you name a letter, a stall tells you nothing of it but the tilts that you paid for, and the
+  letter that an apology has just shown.
+- You can still spoil a morning. Starting it over gives the same letters, and whoever copies the
+  shuffle can work them out from its number. A stall's tries go round one shuffled order, so enough
+  mistakes give away the next letter, as six do at Dawud's.
+
+### Salim
+
+- His button loads only a sure way, which finds the letter in time whatever the beam does. With one
+  weighing left, he finds one whenever there is one, however many words it takes. With more left,
+  his search is short, so he may miss a sure way, and doubt a weighing that left one.
+- He calls letters too many if they outnumber 1, 3, 9 and so on, for the weighings that remain.
+  Otherwise, with two or more weighings left, he asks for words that tell two letters apart, or that
+  split more three ways. With one left, he asks you to send each letter a different way if his button
+  would, and otherwise says that he can't see a sure way.
+- In the casebook, he calls a weighing **sure** if every tilt that could have come leaves one letter,
+  or a sure way that he can see. Otherwise it's **doubtful**, and he gives a tilt that loses his way.
+  That's the one that came, whose letters he counts, or else the one that leaves most letters, which
+  he lists. A tie goes to left, then level, then right.
+- He shows his button's load, if it had one, beside a doubtful weighing, and where you named a letter
+  with several left and weighings unspent.
+- His remarks show only while he's on, and the casebook has his switch too. They follow their try,
+  and may take a few seconds after many wasted weighings.
 
 ### The casebook
 
-- It keeps each try from the moment that a letter is named. It's saved and shared with the round,
-  and goes when the round does. Reading it is no move.
+- **Casebook** has a part for each baker, and on the last screen each opens their own. It keeps each
+  try from the moment that a letter is named. Reading it is no move.
 - A try shows each paid weighing, its tilt and the letters that it left, and then the letter named,
-  the false letter and the verdict. A mistake gets one reason: the apology just before had shown
-  that letter, or else the first weighing that cleared it, or else it could still have been false.
-- Until a baker is caught, it has neither their story nor which way their letter is false. The marks
-  ○ and ● are the slate's, and they stay, since they add nothing to the paid tilts. That's so even
-  where they show which way a mistaken try's letter was false.
-- Under each pan of a paid weighing is what it really weighed, by that try's own false letter, which
-  is marked wherever it's on the pan. That goes for mistakes and for older saves, with Salim on or
-  off. His loads were never weighed, so they have no weights or marks.
-- At Farrukh's and Umm Khalil's, the weight of a pan that held the false letter would say which way
-  it's false. Until that baker is caught, such a pan has no weight and no mark, and its try says so.
-  The weight waits for the catch even where the marks ○ and ● already show which way it was false.
-- Salim's remarks show while he's switched on, and the casebook has his switch too. A weighing is
-  **sure** if every tilt that could have come leaves one letter, or a sure way that he can see.
-  Otherwise it's **doubtful**, and he gives a tilt that loses his way: the one that came, or else the
-  one that leaves most letters, taking left, then level, then right on a tie. He counts the letters
-  for the tilt that came, and lists them for one that didn't.
-- He calls letters too many only if they outnumber 1, 3, 9 and so on, for the weighings that remain.
-  He shows his button's load, if it had one, beside a doubtful weighing, and where a letter was
-  named with several left and weighings unspent.
-- His remarks follow their try, and may take a few seconds after many wasted weighings.
+  the false letter and the verdict. A mistake gets one reason: the apology just before had shown that
+  letter, or else the first weighing that cleared it, or else it could still have been false.
+- Under each pan is what it really weighed, by that try's false letter, which is boxed wherever it's
+  on the pan. That goes for mistakes and older saves, with Salim on or off. His loads were never
+  weighed, so they have no weights or boxes.
+- Until a baker is caught, it gives neither their story nor which way their letter is false. So at
+  Farrukh's and Umm Khalil's, a pan that held the false letter has no weight or box until then, and
+  its try says so. The marks ○ and ● stay, since they add nothing to the paid tilts. They may show
+  which way it was false, and the weight still waits.
+
+### Saving and leaving
+
+- The round and its casebook are saved in the browser at each move, and tabs share them. If a tab has
+  missed another's move, its next move only brings it up to date.
+- **Start over** and **Walk another morning** both ask first, and say that the casebook will be
+  erased. Declining changes nothing, and nor does accepting if another tab has changed the round
+  since the question was asked.
+- A damaged save leads to the first screen without a notice, as does one whose casebook has a try
+  that isn't over. An edited save is believed about its catches, and about tries that are over.
+- An older save may have paid for a repeat. If that try is still open, it gets the weighing back. If
+  it's over, it keeps its count, and the casebook lists the repeat.
 - A save from before the casebook keeps the try that it was saved in. Of its earlier tries, the
-  casebook says that their weighings weren't kept. If that try was over and had paid for a repeat,
-  the repeat is listed, since the totals count it.
+  casebook says that their weighings weren't kept.
 
-## What's proved
+### Screens
 
-These hold for any morning, any load and any saved round. They share two gaps. They're about the
-rules behind the page, so it's only tested that a press reaches the right rule, and that the answer
-is drawn and saved as it was given. And they don't rule out a panic, which stops a move with an error.
+From 320 px wide, with text of up to 24 px, no screen is cut off or scrolls sideways. Text keeps the
+reader's size. Where there's no room, strips shrink, and the casebook's beam goes under its pans.
 
-- **The stalls.** Each allows two to five weighings. Only the last baker's letter is heavy. A letter
-  is suspected of being hollow, and at her stall and Farrukh's of being heavy too. A try begins by
-  suspecting every letter of the plea's words, except one that a mistake has just shown. Splitting a
-  speech into words is only tested.
-- **The false letter** is always one of those suspects. After a mistake it changes, if the plea has
-  at least two letters. That every plea does is only tested.
-- **The balance** tilts toward the pan whose letters weigh more, and is level just when they weigh
-  the same. Every tilt, paid for or repeated, is the true one for those pans and that try's false
-  letter.
-- **A weighing** is recorded exactly when no letter has been named, a weighing is left, each pan has
-  some of this baker's words, and the load isn't a repeat. One that's refused changes nothing.
-- **A repeat.** No ledger has the same words against each other twice. A load shows its tilt for
-  nothing just when it repeats a line of the ledger, and that tilt tells you nothing new.
-- **A letter is cleared** exactly when it was said, and either a mistake has just shown it or it
-  doesn't fit this try's tilts. The false letter is never cleared, so naming the only one left is
-  never a mistake.
-- **The verdict** is a mistake just when the letter named is true, certain just when no other was
-  left, and otherwise lucky. Until you move on, naming again or weighing again changes nothing.
-- **The right letter** lights one pane with that letter, and leads to the next stall. The round
-  keeps the letter, whether it was certain, and that stall's count of weighings and apologies.
-- **A wrong letter** adds an apology and empties the ledger, whose weighings still count. Right or
-  wrong, a try counts one weighing for each line of its ledger, and changes no earlier catch. A try
-  that ended in an older save keeps the count that it was saved with.
-- **The secret.** Until you name a letter, a stall tells you nothing of it but the tilts that you
-  paid for, and the letter that a mistake has just shown.
-- **A hint.** When Salim loads the pans, the letter can still be found in the weighings that remain,
-  whatever the beam does. That he finds a load with two or more weighings left is only tested, and so
-  is his opening tip of "father" against "never."
-- **His last weighing.** With one weighing and several letters left, Salim finds a load exactly when
-  some load of any size sends each letter a different way. He asks for such a weighing just then, and
-  the balance would take it.
-- **The casebook is true to the play.** When a letter is named, the baker's part ends with that
-  try: the ledger's loads and tilts, the letter named, the false letter and the verdict. No move
-  changes or removes a try, though leaving the round erases them all. The letters left after a
-  weighing are exactly those that weren't yet cleared. A weighing that's said to have cleared a
-  letter is the one that did. Listing a repeat that an older page charged for is only tested.
-- **Leaving a round.** No press reaches the function that erases a round until a question has been
-  answered yes, and beginning a round never replaces one. Otherwise `game` is trusted to change a
-  round only by the moves above. What the question says, and that it spares a round which another
-  tab has changed, are only tested.
-- **The casebook's secrets.** It has only tries that are over, and depends on no false letter but
-  theirs. It tells a baker's story, and names which way their letter is false, just when their pane
-  is lit. A reader may still work things out sooner: a mistake's tilts and its marks ○ and ● can show
-  that a letter was heavy, and enough mistakes give away the next letter.
-- **The pans' weights.** Each is what that pan weighed, by that try's false letter. Where both pans
-  have one, the pan that sank has the larger, and level pans have the same. A weight is held back
-  just when the baker is Farrukh or Umm Khalil, isn't yet caught, and the pan held the false letter.
-  Until the catch, their other weights would be the same whichever way it was false. It's only tested
-  that the page asks for the right weight for each pan, and marks the right letters.
-- **Salim's remarks.** When he calls a weighing sure, or shows a load, the letter could be found from
-  there in the weighings that remained, whatever the beam did. When he doubts one, the tilt that he
-  gives could have come, and leaves several letters and no way that he can find. With one weighing
-  to come there really was none, but with more there may have been. He speaks of unspent weighings
-  just when some remained and several letters were left. Which tilt he picks, when he says "too
-  many," and that his load is his button's, are only tested.
-- **A morning** that's typed is the seed, and a blank one is drawn from all 99999.
+## What's proved, and what's only tested
 
-The proofs of the secrets cover what the screens are told of a round. Three lines of package.stet,
-which the compiler checks, keep the rest from them: only `game` may call the round or use storage,
-and only `round` may use the seed's random stream. `game` is trusted to hand out nothing more, except
-the morning's number. Someone who copied the shuffle could work a letter out from that number.
+A proof holds for every morning, load and saved round, while a test tries only some. The proofs are
+about the rules behind the page, so it's only tested that a press reaches the right rule, and that
+the answer is drawn and saved as it was given. Nor do they rule out a move stopping with an error.
 
-## What's only tested
+- **The stalls.** Their limits on weighings, and which way each letter is or may be false, are proved.
+  So is that the false letter was said, and changes after a mistake if the plea has two letters. It's
+  only tested that a plea is split into the right words and has two letters, and that each of its
+  letters is false on some morning.
+- **No luck is needed.** This is only tested, but for every case that a morning can pick: all seven
+  pleas are played against every letter, on a first try and after any mistake.
+- **The balance.** It's proved that every tilt is true, whether paid for or repeated, and that just
+  the loads which the rules allow are charged for. A refused load changes nothing.
+- **The slate and the verdict.** It's proved that a letter is cleared just when the tilts or the last
+  apology rule it out, so the false one never is. So are the verdict, the pane that it lights, each
+  stall's counts, and that a named letter is final. Adding up the last screen is only tested.
+- **The secret.** It's proved that the screens are told nothing more of the false letter than the
+  rules allow, and the compiler keeps the round itself from them. One file, game.stet, is trusted to
+  add only the morning's number. Tests also compare the screens of two false letters at two stalls.
+- **Salim at a stall.** It's proved that his loads are sure, and that with one weighing and several
+  letters left, he finds a load and asks for it just when a sure one exists. It's only tested that he
+  finds loads with more weighings left, that his search ends soon, and that his opening tip of
+  "father" against "never" is sure. The rest of his advice and all his wording are only tested too.
+- **Salim in the casebook.** It's proved that what he calls sure or shows needed no luck. The tilt
+  that he doubts could have come, and leaves several letters and no way that he can find. He speaks
+  of unspent weighings just when the rules say. Which tilt he picks, when he says "too many", and
+  that his load is his button's are only tested.
+- **The casebook's tries.** It's proved that a try is written just as it was played, with the right
+  letters left and the right reason for a mistake, and that no move changes it. The casebook depends
+  on no false letter but those of tries that are over. It tells a baker's story, and which way their
+  letter is false, just when their pane is lit. Listing an older save's repeat is only tested.
+- **The pans' weights.** It's proved that each is true and agrees with its tilt, that just the right
+  ones are held back, and that the others don't give the secret away. It's only tested that each is
+  drawn under the right pan, with the right letters boxed.
+- **Beginning and leaving.** It's proved that a typed morning is the one played, that a blank one is
+  drawn from all 99999, and that beginning a round never replaces one. So is that nothing erases a
+  round without a yes, though game.stet is trusted to make no moves but the game's. What the question
+  says, and that it spares a round which another tab has changed, are only tested.
+- **Saves, tabs and controls** are only tested, including older saves, dragging, double clicks, the
+  keyboard and a screen reader's labels. A script measures the screens at nine sizes. The page checks
+  a typed morning and a save as it runs.
 
-- **Every plea can be solved in its weighings without luck.** Two tests play all seven pleas against
-  every suspect, on a first try and after any mistake, and always end certain. By the proofs above,
-  that's every case that a seed can pick. The prover can't run the search, so run these tests after
-  changing any word of a plea.
-- That Salim's search for a last weighing ends soon. At the three long pleas, a test finds one for
-  every two or three letters, so he never has to go through all their loads.
-- That the page itself keeps the secret. At two stalls, a test plays two false letters side by side
-  and compares the screens. At one it also compares tooltips, classes, styles and a screen reader's
-  labels, outside the pictures.
-- That the casebook's pages don't show a story, or call the last letter heavy, before the catch.
-- Saving and loading a round and its casebook, sharing them between tabs, and opening an older save.
-- All that's drawn or pressed: the beam, the ledger, the slate, the forecast, the window, adding up
-  the last screen's totals, the rest of Salim's advice, the casebook's pages, dragging by mouse and
-  by finger, slow taps, quick and slow double clicks, and the keyboard's focus. The words that a
-  screen reader is given for a weight and for a crossed-out letter are tested, but no screen reader
-  has been tried.
-- That the screens fit a phone with larger text. test/larger_text.mjs measures them in Chromium, at
-  nine sizes, and no real phone has been tried.
-- That every letter of every plea is some morning's false one.
-
-Two things are checked as the page runs: that a typed morning is in range, and that a save can be
-read. A damaged save leads to the first screen, as does one that keeps a try which isn't over. The
-catches and tries in a save that was edited by hand are believed, and so is its count of weighings
-for a try that's over.
-
-Speed was measured by hand, in Chromium. No move replays a kept try, but each saves them all, at up
-to 180 bytes a try. A weighing takes 10 to 20 ms with none or with 1,000, and about 50 ms with
-10,000. A part of 1,000 tries opens in a quarter of a second. Only the tries near the view are
-drawn. Salim's remarks usually follow within a second, and took 3 s after eight tries at Yusuf's that
-each wasted two weighings or more. His full search for a last weighing runs only when the short one
-fails, and takes about 15 ms at Farrukh's, where the slowest of some 700 presses of his button took
-0.3 s.
-
-The chimes are played in one test, but nothing checks how they sound.
+Only Chromium has been tried, with no real phone or screen reader, and nothing checks how the chimes
+sound. Speed is measured by hand. A weighing takes 10 to 20 ms, or about 50 ms with 10,000 tries in
+the casebook, each of which adds up to 180 bytes to the save. A part of 1,000 tries opens in a
+quarter of a second, and Salim's button takes up to 0.3 s.
 
 ## The code
 
-In site/src, the rules are in `words`, `balance`, `inquiry`, `strategy`, `last_weighing`, `round`
-and `hindsight`, and the pleas and stories in `bakers`. `game` holds the saved state, and asks before
-erasing it. `scene` and `history` are what the views are told of it. The rest draws the page,
-starting from `app`.
+The program is in site/src, where each file's tests and styles are beside it.
 
-Of Stet's own parts, it uses the look, icons, dialogs, tabs, and the dragging of extra/sortable. It
-leaves sortable's lists, since words have no order on a pan and must keep their places on the
-counter. It leaves extra/data_table, since the ledger and the casebook are sentences with no
-columns, and widgets/shortcuts, since the only keys belong to the strip that has the focus. It has
-no toasts or tooltips, because what they would say has to stay in view. The casebook is in the
-round's slot, and not in `storage.records`, so that one write saves both and they can't disagree.
+| To find | Look in |
+|-|-|
+| The pleas and stories | `bakers`. Run the tests after changing any word of a plea, since only they show that it can be solved, and quickly. |
+| One stall's rules | `words`, `balance` and `inquiry` |
+| A morning's round | `round` has the saved records. In round/, `picking` picks the false letter, `moves` makes the moves, `present` works out the stall, and `retelling` builds the casebook. Their proofs are in `scene_proofs` and `casebook_proofs`. |
+| The saves that there have been | round/saves |
+| What Salim decides | In salim/, `advice` is for a stall and `hindsight` for the casebook. They use the searches in `strategy` and `last_weighing`. |
+| What Salim says | salim/wording |
+| The page's state | `game`, which gives the views a `scene`, and the casebook's records in `history` |
+| The views | `app`, and the files that it leads to |
+| The tests' helpers | helpers/. A test reaches a stall by `open_round(arriving_at(:dawud))`, and writes a load as `"sit against eat"`. |
+
+Three lines of package.stet keep the false letter from the views. Only `game` may call the round or
+use storage, and only `round` may use the morning's shuffle. The casebook is saved in the round's
+slot, and not in `storage.records`, so that one write saves both and they can't disagree. No move
+replays its tries, and only those near the view are drawn.
+
+Of Stet's own parts, the page uses the look, icons, dialogs, tabs, and the dragging of extra/sortable.
+It leaves sortable's lists, since words have no order on a pan and must keep their places on the
+counter. It leaves extra/data_table, since the ledger and the casebook have no columns, and
+widgets/shortcuts, since the only keys belong to the strip that has the focus. It has no toasts or
+tooltips, because what they would say has to stay in view.

@@ -1,5 +1,5 @@
 import test_tabs { css, wait }
-import ./helpers/pages { begin_morning_one, load_pans, name, open_round, spelled }
+import ./helpers/pages { begin_morning_one, load_pans, name, open_round, spelled, weigh }
 import ./helpers/rounds { arriving_at }
 
 with test_tabs
@@ -11,6 +11,22 @@ test "the first baker's words become glass, and are still there after a reload" 
   expect spelled(tab, ".bench .glass").join(" ")
     == "MY FATHER LEFT ME THESE WEIGHTS AND I HAVE NEVER HAD A COMPLAINT "
       + "I POLISH THEM EVERY NIGHT COME SEE HOW THEY SHINE"
+}
+
+test "README.md's example proves Yusuf's letter" {
+  tab = begin_morning_one()
+  for (left, right, report, standing) in [
+    ("father", "never", "The left pan sinks.", "CDEGILMNOPRSVWY"),
+    ("they", "come", "The left pan sinks.", "CMO"),
+    ("how", "my a", "The beam stays level.", "C"),
+  ] {
+    weigh(tab, left, right)
+    expect tab.is_visible(report)
+    expect spelled(tab, ".chalk [aria-pressed=false]").join("") == standing
+  }
+
+  name(tab, "C")
+  expect tab.is_visible("Proved by the balance") and tab.is_visible("Walk on")
 }
 
 test "reading the rules leaves the pans as they were" {

@@ -53,7 +53,7 @@ pub fn leave_round(tab: BrowserTab) {
   tab.click("Leave it")
 }
 
-// Each letter has a box of its own, which a tab reads with spaces between.
+// Each letter has a cell of its own, which a tab reads with spaces between.
 pub fn spelled(tab: BrowserTab, selector: Str) -> List<Text> {
   tab.texts(css(selector)).map(text => text.replace(" ", ""))
 }

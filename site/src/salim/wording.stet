@@ -15,11 +15,11 @@ pub fn advice_phrase(advice: Advice) -> Text {
 }
 
 table aim_phrase(aim: Aim) -> Str {
-  :guess => "With no weighings left, you will have to guess."
-  :too_many => "That is too many for the weighings left, so we may need luck."
-  :last_weighing => "The last weighing must send each a different way."
-  :no_sure_way => "I can’t see a sure way from here."
-  :tell_two_apart => "Look for words that tell them apart."
+  :guess            => "With no weighings left, you will have to guess."
+  :too_many         => "That is too many for the weighings left, so we may need luck."
+  :last_weighing    => "The last weighing must send each a different way."
+  :no_sure_way      => "I can’t see a sure way from here."
+  :tell_two_apart   => "Look for words that tell them apart."
   :split_three_ways => "Look for words that split them three ways, as evenly as you can."
 }
 
@@ -31,9 +31,14 @@ pub table forecast_heading(tilt: Tilt) -> Str {
   :right => "If the right sinks, suspect"
 }
 
-// A remark on a weighing is in pieces, so that its first word can be stressed, and the suspects that
-// it lists can be drawn with the slate's marks.
-pub data JudgmentPhrase { first_word: Text, before_list: Text = "", listed: List<Flaw> = [], ending: Text }
+// A remark on a weighing is in pieces, so that its first word can be stressed, and the suspects
+// that it lists can be drawn with the slate's marks.
+pub data JudgmentPhrase {
+  first_word: Text,
+  before_list: Text = "",
+  listed: List<Flaw> = [],
+  ending: Text,
+}
 
 // He counts the letters for the tilt that `came`, and lists them for one that didn't.
 pub fn judgment_phrase(judgment: Judgment, came: Tilt) -> JudgmentPhrase {
